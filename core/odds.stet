@@ -1,0 +1,142 @@
+// Turns scores into whole-number odds, and draws from those odds.
+
+pub const total_shares = 1_000_000
+
+// One action's chance, out of total_shares.
+pub type Share = Int where 0 <= it <= total_shares
+
+// A random number that picks one of the shares.
+pub type Roll = Int where 0 <= it < total_shares
+
+// A score is an Int's worth of millionths. That leaves room in an i128 to add up a score for each
+// of total_shares actions, and to multiply the sum by a share.
+pub const max_score: i128 = i128(Int.max_value()) * total_shares
+pub type Score = i128 where -max_score <= it <= max_score
+type Weight = i128 where 0 <= it <= max_score
+
+// Gives each available action the floor, and divides the other shares in proportion to the
+// positive scores. If no available action has one, they're divided evenly.
+pub fn from_scores(scores: [Score], available: [Bool], floor: Share) -> List<Share> {
+  proved require scores.size == available.size <= total_shares
+  proved require available.has(true) and floor * scores.size <= total_shares
+
+  claim result.size == scores.size and result.sum() == total_shares
+  claim every i, share in result {
+    if available[i] { share >= floor } else { share == 0 }
+  }
+
+  claim is_matched(result, scores, available, floor)
+
+  spare = total_shares - floor * available.count(is_available => is_available)
+  var shares = divide(spare, weights_of(scores, available))
+  spec parts = shares
+  for at, is_available in available {
+    invariant shares.size == parts.size and shares[at..] == parts[at..]
+    invariant shares.sum() == spare + floor * available[..at].count(is_available => is_available)
+    invariant every i in 0..at {
+      shares[i] == parts[i] + if available[i] { floor } else { 0 }
+    }
+
+    if is_available { shares[at] += floor }
+  }
+
+  shares
+}
+
+fn weights_of(scores: [Score], available: [Bool]) -> List<Weight> {
+  proved require scores.size == available.size and available.has(true)
+
+  spec whole = positive_total(scores, available, scores.size)
+
+  claim result.size == scores.size and result.sum() > 0
+  claim result.sum()
+    == if whole > 0 { whole } else { available.count(is_available => is_available) }
+  claim every i, weight in result {
+    weight == if not available[i] { 0 } else if whole > 0 { max(scores[i], 0) } else { 1 }
+  }
+
+  var weights = List<Weight>()
+  for at, score in scores {
+    invariant weights.size == at and weights.sum() == positive_total(scores, available, at)
+    invariant every i, weight in weights {
+      weight == if available[i] { max(scores[i], 0) } else { 0 }
+    }
+
+    weights.push(if available[at] { max(score, 0) } else { 0 })
+  }
+
+  if weights.any(weight => weight > 0) { return weights }
+  available.map(is_available => if is_available { 1 } else { 0 })
+}
+
+// Divides the shares in proportion to the weights. What's lost in rounding one down is carried to
+// the next, so that they add up exactly, and a weight of 0 can never collect a share.
+fn divide(count: Share, weights: [Weight]) -> List<Share> {
+  proved require weights.size <= total_shares and weights.sum() > 0
+
+  claim result.size == weights.size and result.sum() == count
+  claim every i, share in result { is_part(share, count, weights[i], weights.sum()) }
+
+  proof sum_bounds(weights, weight => weight, 0, max_score)
+  whole: i128 = weights.sum()
+  var shares = List<Share>(), carry: i128 = 0
+  for at, weight in weights {
+    invariant 0 <= carry < whole and shares.sum() * whole + carry == count * weights[..at].sum()
+    invariant shares.size == at
+      and every i, share in shares { is_part(share, count, weights[i], whole) }
+
+    due = weight * count + carry
+    shares.push(Int(due / whole))
+    carry = due % whole
+  }
+
+  shares
+}
+
+// Lays the shares end to end, and returns the position of the action that the roll lands on.
+pub fn draw(shares: [Share], roll: Roll) -> Size {
+  proved require shares.sum() == total_shares
+
+  claim result < shares.size and shares[result] > 0
+  claim shares[..result].sum() <= roll < shares[..result].sum() + shares[result]
+
+  var at = 0, left: Int = roll
+  while left >= shares[at] {
+    invariant 0 <= at < shares.size and left >= 0 and left == roll - shares[..at].sum()
+    decreases shares.size - at
+
+    left -= shares[at]
+    at += 1
+  }
+
+  at
+}
+
+// Whether `share` is less than one away from `count * part / whole`.
+pub spec fn is_part(share: Int, count: Int, part: Int, whole: Int) -> Bool {
+  (share - 1) * whole < count * part < (share + 1) * whole
+}
+
+// Whether the shares above the floor are in proportion to the available actions' positive scores,
+// or are even if there are none.
+pub spec fn is_matched(shares: [Share], scores: [Score], available: [Bool], floor: Int) -> Bool {
+  players = available.count(is_available => is_available)
+  spare = total_shares - floor * players
+  whole = positive_total(scores, available, scores.size)
+
+  shares.size == scores.size == available.size and every i, share in shares {
+    if not available[i] {
+      share == 0
+    } else if whole > 0 {
+      is_part(share - floor, spare, max(scores[i], 0), whole)
+    } else {
+      is_part(share - floor, spare, 1, players)
+    }
+  }
+}
+
+// The sum of the available actions' positive scores, among the first `count` actions.
+pub spec fn positive_total(scores: [Score], available: [Bool], count: Int) -> Int {
+  range_list(0, count)
+    .sum(i => if available.get(i) == true { max(scores.get(i) else 0, 0) } else { 0 })
+}
