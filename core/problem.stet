@@ -1,0 +1,24 @@
+// Why a call was refused. A call that's refused changes nothing.
+
+import ./odds { total_shares }
+
+pub type Problem =
+  | no_actions
+  | too_many_actions
+  | repeated_action
+  | floor_too_high
+  | unknown_action
+  | nothing_available
+
+pub Problem is Shown {
+  fn text(self) -> Text {
+    match self {
+      :no_actions => "there has to be at least one action"
+      :too_many_actions => "there are more actions than the {total_shares} shares"
+      :repeated_action => "an action is listed twice"
+      :floor_too_high => "the actions' floors add up to more than the {total_shares} shares"
+      :unknown_action => "an unavailable action isn't one of the mixer's actions"
+      :nothing_available => "every action is unavailable"
+    }
+  }
+}
