@@ -17,3 +17,6 @@
 
 ## Other rules
 - A share is rounded up or down by less than one, carrying the remainder along the list of actions. So two actions with the same regret can differ by one share, and three even actions get 333,333, 333,333 and 333,334.
+- Payoffs are whole numbers, and any Int will do. Regret is kept in millionths of a payoff. A report that would take a regret beyond the range of an Int, either way, is refused, and its choice stays pending.
+- A round in which an action was unavailable leaves that action's regret as it was.
+- Negative regret is kept, and has to be worked off before the action is favored again.

@@ -5,6 +5,8 @@ pub module
 
 must only panic explicitly
 
+import ./core/amount
+import ./core/decision { Decision, Gain }
 import ./core/odds { Score }
 import ./core/problem
 
@@ -13,7 +15,12 @@ pub const total_shares = odds.total_shares
 
 pub type Share = odds.Share
 pub type Roll = odds.Roll
+pub type Amount = amount.Amount
 pub type Problem = problem.Problem
+
+// The action to play. Hand it back to the mixer that made it when its payoff is known. Each mixer
+// numbers its choices from 0.
+pub data Choice<Action: Key + Copy + Owned> { number: Size, action: Action }
 
 // One player in one repeated decision. Every list that it takes or returns with an item for each
 // action is in the order of `actions`.
@@ -21,9 +28,14 @@ pub type Mixer<Action: Key + Copy + Owned> {
   pub readonly actions: List<Action>,
   pub readonly floor: Share,
   regret: List<Score>,  // In millionths of a payoff.
+  pub readonly choice_count: Size,
+  pending: Map<Choice<Action>, Decision>,
 }
   claim 1 <= @actions.size <= total_shares and @floor * @actions.size <= total_shares
   claim @regret.size == @actions.size
+  claim every choice, made in @pending {
+    choice.number < @choice_count and made.shares.size == @actions.size
+  }
 
 // `floor` is the exploration floor: the shares that each available action gets whatever its regret.
 pub fn Mixer.new(actions: [Action], floor: Share) -> Mixer<Action> fails Problem {
@@ -40,7 +52,13 @@ pub fn Mixer.new(actions: [Action], floor: Share) -> Mixer<Action> fails Problem
   if actions.size > total_shares { fail :too_many_actions }
   if floor * actions.size > total_shares { fail :floor_too_high }
   if Set.of(actions).size < actions.size { fail :repeated_action }
-  Mixer { actions, floor, regret: List<Score>.filled(actions.size, 0) }
+  Mixer {
+    actions,
+    floor,
+    regret: List<Score>.filled(actions.size, 0),
+    choice_count: 0,
+    pending: Map(),
+  }
 }
 
 // The odds that a choice would be made with now.
@@ -61,6 +79,74 @@ pub fn Mixer.current_odds(self, unavailable: [Action] = []) -> List<Share> fails
   }
 
   odds.from_scores(@regret, @availability(unavailable), @floor)
+}
+
+// Draws an action from the current odds. The roll has to be uniformly random, as
+// `rng.below(total_shares)` is, and hidden from the rival.
+pub fn Mixer.choose(edit self, roll: Roll, unavailable: [Action] = []) -> Choice<Action>
+    fails Problem {
+  claim succeeds == (old self).leaves_a_choice(unavailable)
+  claim if fails { identical(self, old self) }
+  claim if succeeds {
+    @actions.has(result.action) and not unavailable.has(result.action)
+  }
+
+  claim if succeeds {
+    result.number == old @choice_count and @choice_count == result.number + 1
+  }
+
+  claim if succeeds {
+    @pending.get(result) is some(made)
+      and made.shares == (old self).current_odds(unavailable)
+      and made.available == @allowed(unavailable)
+      and result.action == @actions[odds.draw(made.shares, roll)] == @actions[made.chosen]
+  }
+
+  claim if succeeds { @keeps_others(old self, result) and @regret == old @regret }
+
+  available = @availability(unavailable)
+  made = Decision.new(odds.from_scores(@regret, available, @floor), available, roll)
+  choice = Choice { number: @choice_count, action: @actions[made.chosen] }
+  @choice_count += 1
+  @pending[choice] = made
+  choice
+}
+
+// Reports what every action would have paid. The payoff of one that was unavailable is ignored.
+pub fn Mixer.report_all(edit self, choice: Choice<Action>, payoffs: [Int]) fails Problem {
+  claim if fails { identical(self, old self) }
+  claim succeeds
+    == ((old @pending).get(choice) is some(made)
+      and payoffs.size == @actions.size
+      and every i, before in old @regret {
+        (before + made.missed_gain(payoffs, i)).abs() <= odds.max_score
+      })
+
+  claim if succeeds {
+    (old @pending).get(choice) is some(made)
+      and every i, after in @regret { after == (old @regret)[i] + made.missed_gain(payoffs, i) }
+  }
+
+  claim if succeeds { not @pending.has(choice) and @keeps_others(old self, choice) }
+
+  made = @pending.get(choice) else fail :not_pending
+  if payoffs.size != @actions.size { fail :wrong_payoff_count }
+  @settle(choice, made.gains_from_all(payoffs))
+}
+
+// The gain that has been missed so far by not playing each action. It's negative for an action that
+// would have done worse.
+pub fn Mixer.regrets(self) -> List<Amount> {
+  claim result.size == @actions.size and every i, each in result { each.millionths == @regret[i] }
+
+  @regret.map(millionths => Amount { millionths })
+}
+
+fn Mixer.settle(edit self, choice: Choice<Action>, gains: [Gain]) fails Problem {
+  proved require gains.size == @actions.size
+
+  @regret = decision.add_gains(@regret, gains) else fail :regret_too_large
+  _ = @pending.swap_remove(choice)
 }
 
 // Says of each action whether it may be chosen.
@@ -89,4 +175,11 @@ spec fn Mixer.allowed(self, unavailable: [Action]) -> [Bool] {
 spec fn Mixer.leaves_a_choice(self, unavailable: [Action]) -> Bool {
   (every action in unavailable { @actions.has(action) })
     and any action in @actions { not unavailable.has(action) }
+}
+
+// Whether what's remembered of every choice but this one is as it was.
+spec fn Mixer.keeps_others(self, before: Mixer<Action>, choice: Choice<Action>) -> Bool {
+  every other: Choice<Action> {
+    other == choice or identical(@pending.get(other), before.pending.get(other))
+  }
 }

@@ -20,3 +20,54 @@ test "the unavailable actions have to be known, and to leave one" {
   expect mixer.current_odds(["Bid"]) fails :unknown_action
   expect mixer.current_odds(["ask", "bid"]) fails :nothing_available
 }
+
+fn regrets_of(mixer: Mixer<Hand>) -> List<Text> { mixer.regrets().map(regret => "{regret}") }
+
+test "the roll picks among the available actions" {
+  var mixer = Mixer<Hand>.new(Hand.all, floor: 0)
+  expect mixer.choose(333_332).action == :rock
+  expect mixer.choose(333_333).action == :paper
+  expect mixer.choose(total_shares - 1).action == :scissors
+  expect mixer.choose(0, [:rock]).action == :paper
+  expect mixer.choose(total_shares - 1, [:scissors]).action == :paper
+}
+
+test "the odds follow the gain that was missed" {
+  var mixer = Mixer<Hand>.new(Hand.all, floor: 0)
+  mixer.report_all(mixer.choose(0), [0, 3, -3])
+  expect regrets_of(mixer) == ["0.000003", "3.000003", "-2.999997"]
+  mixer.report_all(mixer.choose(0, [:rock]), [99, -3, 1])
+  expect regrets_of(mixer) == ["0.000003", "3.000003", "1.000003"]
+  expect mixer.current_odds([:rock]) == [0, 749_999, 250_001]
+}
+
+test "late payoffs are measured against the odds that they were chosen with" {
+  var mixer = Mixer<Hand>.new(Hand.all, floor: 0)
+  late = mixer.choose(0, [:scissors])
+  mixer.report_all(mixer.choose(0, [:scissors]), [2, 0, 0])
+  expect mixer.current_odds() == [total_shares, 0, 0]
+  mixer.report_all(late, [0, 10, 99])
+  expect regrets_of(mixer) == ["-4.000000", "4.000000", "0.000000"]
+}
+
+test "a refused report can be made again, and an accepted one can't" {
+  var mixer = Mixer<Hand>.new(Hand.all, floor: 0)
+  choice = mixer.choose(0, [:scissors])
+  before = copy mixer
+  expect mixer.report_all(choice, [1, 2]) fails :wrong_payoff_count
+  expect mixer.report_all(Choice { ..choice, action: :paper }, [1, 2, 3]) fails :not_pending
+  expect mixer == before
+  mixer.report_all(choice, [1, 2, 3])
+  expect mixer.report_all(choice, [1, 2, 3]) fails :not_pending
+}
+
+test "a regret can grow to the size of an Int, and no further" {
+  var mixer = Mixer<Hand>.new(Hand.all, floor: 0)
+  first = mixer.choose(0, [:scissors])
+  second = mixer.choose(0, [:scissors])
+  mixer.report_all(first, [Int.max_value(), -Int.max_value(), 0])
+  expect mixer.regrets()[0].millionths == odds.max_score
+  before = copy mixer
+  expect mixer.report_all(second, [1, 0, 0]) fails :regret_too_large
+  expect mixer == before
+}

@@ -112,6 +112,29 @@ pub fn draw(shares: [Share], roll: Roll) -> Size {
   at
 }
 
+pub type Expected = i128 where -(1 << 104) <= it <= 1 << 104
+
+// What the odds pay on average, in millionths of a payoff.
+pub fn expected_payoff(shares: [Share], payoffs: [Int]) -> Expected {
+  proved require shares.size == payoffs.size <= total_shares
+
+  claim result == weighted_sum(shares, payoffs, shares.size)
+
+  var sum: i128 = 0
+  for at, share in shares {
+    invariant sum == weighted_sum(shares, payoffs, at) and sum.abs() <= at * (1 << 83)
+
+    sum += i128(payoffs[at]) * share
+  }
+
+  sum
+}
+
+// The sum of share times payoff, over the first `count` actions.
+pub spec fn weighted_sum(shares: [Share], payoffs: [Int], count: Int) -> Int {
+  range_list(0, count).sum(i => (shares.get(i) else 0) * (payoffs.get(i) else 0))
+}
+
 // Whether `share` is less than one away from `count * part / whole`.
 pub spec fn is_part(share: Int, count: Int, part: Int, whole: Int) -> Bool {
   (share - 1) * whole < count * part < (share + 1) * whole

@@ -1,0 +1,60 @@
+// What's remembered of a choice until its payoff comes, and the regret that the payoff causes.
+
+import ./odds { Roll, Score, Share, total_shares }
+
+// The odds in force when an action was chosen, and that action's position.
+pub type Decision {
+  pub readonly shares: List<Share>,
+  pub readonly available: List<Bool>,
+  pub readonly chosen: Size,
+}
+  claim @shares.size == @available.size <= total_shares
+  claim @chosen < @shares.size and @shares[@chosen] > 0
+
+// What one round adds to an action's regret, in millionths of a payoff.
+pub type Gain = i128 where -(1 << 110) <= it <= 1 << 110
+
+pub fn Decision.new(take shares: List<Share>, take available: List<Bool>, roll: Roll) -> Decision {
+  proved require shares.size == available.size <= total_shares and shares.sum() == total_shares
+
+  claim result.shares == old shares and result.available == old available
+  claim result.chosen == odds.draw(result.shares, roll)
+
+  chosen = odds.draw(shares, roll)
+  Decision { shares, available, chosen }
+}
+
+// How much more each action would have paid than these odds could be expected to. An action that
+// wasn't available wasn't missed, so it gains nothing.
+pub fn Decision.gains_from_all(self, payoffs: [Int]) -> List<Gain> {
+  proved require payoffs.size == @shares.size
+
+  claim result.size == @shares.size
+  claim every i, gain in result { gain == @missed_gain(payoffs, i) }
+
+  expected = odds.expected_payoff(@shares, payoffs)
+  List<Gain>.filled_by(payoffs.size, i => {
+    if @available[i] { i128(payoffs[i]) * total_shares - expected } else { 0 }
+  })
+}
+
+pub spec fn Decision.missed_gain(self, payoffs: [Int], i: Int) -> Int {
+  if @available.get(i) != true { return 0 }
+  (payoffs.get(i) else 0) * total_shares - odds.weighted_sum(@shares, payoffs, @shares.size)
+}
+
+// Returns none if a regret would no longer fit.
+pub fn add_gains(regret: [Score], gains: [Gain]) -> List<Score>? {
+  proved require regret.size == gains.size
+
+  claim (result is none)
+    == any i in 0..regret.size { (regret[i] + gains[i]).abs() > odds.max_score }
+  claim if result is some(sums) {
+    sums.size == regret.size and every i, sum in sums { sum == regret[i] + gains[i] }
+  }
+
+  var sums = List<Score>()
+  sums.reserve(regret.size)
+  for i, gain in gains { sums.push(try Score.of(regret[i] + gain)) }
+  sums
+}
