@@ -20,3 +20,5 @@
 - Payoffs are whole numbers, and any Int will do. Regret is kept in millionths of a payoff. A report that would take a regret beyond the range of an Int, either way, is refused, and its choice stays pending.
 - A round in which an action was unavailable leaves that action's regret as it was.
 - Negative regret is kept, and has to be worked off before the action is favored again.
+- A lone payoff is divided by its action's chance, rounded toward 0 at the millionth, and the other available actions are taken to have paid 0.
+- A pending choice never expires, and reports may come in any order.

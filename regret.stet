@@ -134,6 +134,38 @@ pub fn Mixer.report_all(edit self, choice: Choice<Action>, payoffs: [Int]) fails
   @settle(choice, made.gains_from_all(payoffs))
 }
 
+// Reports only what the chosen action paid. This needs a floor above 0, since nothing is learned
+// about an action that's never tried.
+pub fn Mixer.report_payoff(edit self, choice: Choice<Action>, payoff: Int) fails Problem {
+  claim if fails { identical(self, old self) }
+  claim succeeds
+    == ((old @pending).get(choice) is some(made) and every i, before in old @regret {
+      (before + made.estimated_gain(payoff, i)).abs() <= odds.max_score
+    })
+
+  claim if succeeds {
+    (old @pending).get(choice) is some(made)
+      and every i, after in @regret { after == (old @regret)[i] + made.estimated_gain(payoff, i) }
+  }
+
+  claim if succeeds { not @pending.has(choice) and @keeps_others(old self, choice) }
+
+  made = @pending.get(choice) else fail :not_pending
+  @settle(choice, made.gains_from_one(payoff))
+}
+
+// Stops waiting for a payoff that will never come, and frees what was kept for it.
+pub fn Mixer.abandon(edit self, choice: Choice<Action>) fails Problem {
+  claim succeeds == (old @pending).has(choice)
+  claim if fails { identical(self, old self) }
+  claim not @pending.has(choice) and @keeps_others(old self, choice) and @regret == old @regret
+
+  if @pending.swap_remove(choice) is none { fail :not_pending }
+}
+
+// How many choices have been neither reported nor abandoned.
+pub fn Mixer.pending_count(self) -> Size { @pending.size }
+
 // The gain that has been missed so far by not playing each action. It's negative for an action that
 // would have done worse.
 pub fn Mixer.regrets(self) -> List<Amount> {

@@ -71,3 +71,50 @@ test "a regret can grow to the size of an Int, and no further" {
   expect mixer.report_all(second, [1, 0, 0]) fails :regret_too_large
   expect mixer == before
 }
+
+test "a payoff is divided by the chance that its action had" {
+  var mixer = Mixer<Hand>.new(Hand.all, floor: 100_000)
+  mixer.report_payoff(mixer.choose(0, [:scissors]), 6)
+  expect regrets_of(mixer) == ["6.000000", "-6.000000", "0.000000"]
+  expect mixer.current_odds() == [800_000, 100_000, 100_000]
+  mixer.report_payoff(mixer.choose(total_shares - 1), -1)
+  expect regrets_of(mixer) == ["7.000000", "-5.000000", "-9.000000"]
+}
+
+test "a late payoff is weighted by the odds that it was chosen with" {
+  var mixer = Mixer<Hand>.new(Hand.all, floor: 100_000)
+  late = mixer.choose(total_shares - 1, [:scissors])
+  mixer.report_payoff(mixer.choose(0, [:scissors]), 6)
+
+  // Paper's chance has gone from a half to a tenth, and scissors has become available.
+  expect late.action == :paper and mixer.current_odds() == [800_000, 100_000, 100_000]
+  mixer.report_payoff(late, 1)
+  expect regrets_of(mixer) == ["5.000000", "-5.000000", "0.000000"]
+}
+
+test "a choice is settled only once, in whichever way" {
+  var mixer = Mixer<Hand>.new(Hand.all, floor: 1)
+  choice = mixer.choose(0)
+  _ = mixer.choose(0)
+  match each(0..3) {
+    0 => mixer.report_payoff(choice, 1)
+    1 => mixer.report_all(choice, [1, 2, 3])
+    else => mixer.abandon(choice)
+  }
+
+  before = copy mixer
+  expect mixer.report_payoff(choice, 1) fails :not_pending
+  expect mixer.report_all(choice, [1, 2, 3]) fails :not_pending
+  expect mixer.abandon(choice) fails :not_pending
+  expect mixer == before and mixer.pending_count() == 1
+}
+
+test "a huge payoff at the longest odds is refused, and can be abandoned" {
+  var mixer = Mixer<Hand>.new(Hand.all, floor: 1)
+  mixer.report_all(mixer.choose(0), [0, 0, 1])
+  choice = mixer.choose(0)
+  expect mixer.current_odds()[0] == 1
+  expect mixer.report_payoff(choice, each(Int.min_value(), Int.max_value())) fails :regret_too_large
+  mixer.abandon(choice)
+  expect mixer.pending_count() == 0
+}

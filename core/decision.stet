@@ -43,6 +43,28 @@ pub spec fn Decision.missed_gain(self, payoffs: [Int], i: Int) -> Int {
   (payoffs.get(i) else 0) * total_shares - odds.weighted_sum(@shares, payoffs, @shares.size)
 }
 
+// Estimates the same gains from the chosen action's payoff alone. That payoff is divided by the
+// chance of choosing it, and the others count as 0, so that on average each counts as what it is.
+pub fn Decision.gains_from_one(self, payoff: Int) -> List<Gain> {
+  claim result.size == @shares.size
+  claim every i, gain in result { gain == @estimated_gain(payoff, i) }
+
+  received = i128(payoff) * total_shares
+  var gains = List<Gain>.filled_by(@shares.size, i => if @available[i] { -received } else { 0 })
+  gains[@chosen] = received * total_shares / @shares[@chosen] - received
+  gains
+}
+
+pub spec fn Decision.estimated_gain(self, payoff: Int, i: Int) -> Int {
+  if i == @chosen {
+    payoff * total_shares * total_shares / @shares[@chosen] - payoff * total_shares
+  } else if @available.get(i) == true {
+    -payoff * total_shares
+  } else {
+    0
+  }
+}
+
 // Returns none if a regret would no longer fit.
 pub fn add_gains(regret: [Score], gains: [Gain]) -> List<Score>? {
   proved require regret.size == gains.size
