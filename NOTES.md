@@ -22,3 +22,4 @@
 - Negative regret is kept, and has to be worked off before the action is favored again.
 - A lone payoff is divided by its action's chance, rounded toward 0 at the millionth, and the other available actions are taken to have paid 0.
 - A pending choice never expires, and reports may come in any order.
+- A choice joins the average when it's made, whether or not its payoff ever comes. The average includes the exploration that was played, but has no floor of its own. If none of the available actions has ever had a share, as before the first choice, it's even among them.

@@ -28,13 +28,19 @@ pub type Mixer<Action: Key + Copy + Owned> {
   pub readonly actions: List<Action>,
   pub readonly floor: Share,
   regret: List<Score>,  // In millionths of a payoff.
+  played: List<Score>,  // The sum of the shares that each choice was made with.
   pub readonly choice_count: Size,
   pending: Map<Choice<Action>, Decision>,
 }
   claim 1 <= @actions.size <= total_shares and @floor * @actions.size <= total_shares
-  claim @regret.size == @actions.size
+  claim @regret.size == @actions.size and @played.size == @actions.size
+  claim every sum in @played { 0 <= sum <= @choice_count * total_shares }
   claim every choice, made in @pending {
     choice.number < @choice_count and made.shares.size == @actions.size
+  }
+  claim every pub method { @actions == old @actions and @floor == old @floor }
+  claim every pub method except [choose] {
+    @played == old @played and @choice_count == old @choice_count
   }
 
 // `floor` is the exploration floor: the shares that each available action gets whatever its regret.
@@ -48,17 +54,16 @@ pub fn Mixer.new(actions: [Action], floor: Share) -> Mixer<Action> fails Problem
     every regret in result.regret { regret == 0 }
   }
 
+  claim if succeeds {
+    result.pending.is_empty() and every sum in result.played { sum == 0 }
+  }
+
   if actions.is_empty() { fail :no_actions }
   if actions.size > total_shares { fail :too_many_actions }
   if floor * actions.size > total_shares { fail :floor_too_high }
   if Set.of(actions).size < actions.size { fail :repeated_action }
-  Mixer {
-    actions,
-    floor,
-    regret: List<Score>.filled(actions.size, 0),
-    choice_count: 0,
-    pending: Map(),
-  }
+  zeros = List<Score>.filled(actions.size, 0)
+  Mixer { actions, floor, regret: zeros, played: zeros, choice_count: 0, pending: Map() }
 }
 
 // The odds that a choice would be made with now.
@@ -81,6 +86,23 @@ pub fn Mixer.current_odds(self, unavailable: [Action] = []) -> List<Share> fails
   odds.from_scores(@regret, @availability(unavailable), @floor)
 }
 
+// The average of the odds that the choices so far were made with. It's this that becomes hard to
+// exploit, while the current odds may go round in circles. If some actions are unavailable, the
+// others are scaled up to the total.
+pub fn Mixer.average_odds(self, unavailable: [Action] = []) -> List<Share> fails Problem {
+  claim succeeds == @leaves_a_choice(unavailable)
+  claim if succeeds {
+    result.size == @actions.size and result.sum() == total_shares
+  }
+
+  claim if succeeds { odds.is_matched(result, @played, @allowed(unavailable), 0) }
+  claim if succeeds {
+    every i, share in result { not unavailable.has(@actions[i]) or share == 0 }
+  }
+
+  odds.from_scores(@played, @availability(unavailable), 0)
+}
+
 // Draws an action from the current odds. The roll has to be uniformly random, as
 // `rng.below(total_shares)` is, and hidden from the rival.
 pub fn Mixer.choose(edit self, roll: Roll, unavailable: [Action] = []) -> Choice<Action>
@@ -100,6 +122,7 @@ pub fn Mixer.choose(edit self, roll: Roll, unavailable: [Action] = []) -> Choice
       and made.shares == (old self).current_odds(unavailable)
       and made.available == @allowed(unavailable)
       and result.action == @actions[odds.draw(made.shares, roll)] == @actions[made.chosen]
+      and every i, sum in @played { sum == (old @played)[i] + made.shares[i] }
   }
 
   claim if succeeds { @keeps_others(old self, result) and @regret == old @regret }
@@ -108,6 +131,7 @@ pub fn Mixer.choose(edit self, roll: Roll, unavailable: [Action] = []) -> Choice
   made = Decision.new(odds.from_scores(@regret, available, @floor), available, roll)
   choice = Choice { number: @choice_count, action: @actions[made.chosen] }
   @choice_count += 1
+  for i, share in made.shares { @played[i] += share }
   @pending[choice] = made
   choice
 }

@@ -118,3 +118,26 @@ test "a huge payoff at the longest odds is refused, and can be abandoned" {
   mixer.abandon(choice)
   expect mixer.pending_count() == 0
 }
+
+test "the average is of the odds that the choices were made with" {
+  var mixer = Mixer<Hand>.new(Hand.all, floor: 0)
+  expect mixer.average_odds() == [333_333, 333_333, 333_334]
+
+  mixer.report_all(mixer.choose(0, [:scissors]), [2, 0, 0])
+  expect mixer.average_odds() == [500_000, 500_000, 0]
+
+  // These count, though one is abandoned and the other is still pending.
+  mixer.abandon(mixer.choose(0))
+  _ = mixer.choose(0)
+  expect mixer.average_odds() == [833_333, 166_667, 0]
+}
+
+test "an unavailable action gets none of the average" {
+  var mixer = Mixer<Hand>.new(Hand.all, floor: 10)
+  _ = mixer.choose(0, [:paper, :scissors])
+  expect mixer.average_odds([:rock]) == [0, 500_000, 500_000]
+  _ = mixer.choose(0, [:scissors])
+  expect mixer.average_odds([:scissors]) == [750_000, 250_000, 0]
+  expect mixer.average_odds([:rock]) == [0, total_shares, 0]
+  expect mixer.average_odds(Hand.all) fails :nothing_available
+}
