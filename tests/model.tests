@@ -1,0 +1,108 @@
+// Compares the mixer with a model that keeps the whole history, and works everything out from it.
+
+import regret { Choice, Mixer, Roll, total_shares }
+
+const total: i128 = 1_000_000
+
+type Floor = Int where 0 <= it <= 250_000
+
+// A step's u8 picks one of the choices so far, whether or not it has been settled.
+type Step = choose(Roll, [Bool; 4]) | settle(u8, Outcome)
+type Outcome = received(i32) | all_paid([i32; 4]) | abandoned
+
+data Round { odds: List<Int>, is_open: [Bool; 4], played: Int, outcome: Outcome? = none }
+
+fn regret_for(history: [Round], action: Int) -> i128 {
+  var sum: i128 = 0
+  for round in history {
+    outcome = round.outcome else continue
+    if not round.is_open[action] { continue }
+
+    match outcome {
+      :received(payoff) => {
+        if action == round.played { sum += total * total * payoff / round.odds[action] }
+        sum -= total * payoff
+      }
+      :all_paid(payoffs) => for other, share in round.odds {
+        sum += (i128(payoffs[action]) - payoffs[other]) * share
+      }
+      :abandoned => {}
+    }
+  }
+
+  sum
+}
+
+// Rounds down each running total of the exact shares, and takes the differences.
+fn odds_for(scores: [i128], is_open: [Bool; 4], floor: Int) -> List<Int> {
+  open = [0, 1, 2, 3].filter(action => is_open[action])
+  favored = open.filter(action => scores[action] > 0)
+  weights = List<i128>.filled_by(4, action => {
+    if favored.has(action) {
+      scores[action]
+    } else if favored.is_empty() and is_open[action] {
+      1
+    } else {
+      0
+    }
+  })
+
+  spare = total - floor * open.size
+  List<Int>.filled_by(4, action => {
+    from = spare * weights[..action].sum() / weights.sum()
+    to = spare * weights[..action + 1].sum() / weights.sum()
+    Int(to - from) + if is_open[action] { floor } else { 0 }
+  })
+}
+
+fn regrets_for(history: [Round]) -> List<i128> {
+  List<i128>.filled_by(4, action => regret_for(history, action))
+}
+
+fn settle(edit mixer: Mixer<Int>, choice: Choice<Int>, outcome: Outcome) {
+  match outcome {
+    :received(payoff) => mixer.report_payoff(choice, payoff)
+    :all_paid(payoffs) => mixer.report_all(choice, payoffs.map(payoff => Int(payoff)))
+    :abandoned => mixer.abandon(choice)
+  }
+}
+
+test "a mixer agrees with its whole history" (floor: Floor, steps: List<Step>) {
+  var mixer = Mixer<Int>.new([0, 1, 2, 3], floor)
+  var history = List<Round>(), choices = List<Choice<Int>>()
+  for step in steps {
+    match step {
+      :choose(roll, is_open) => {
+        closed = [0, 1, 2, 3].filter(action => not is_open[action])
+        if closed.size == 4 {
+          expect mixer.choose(roll, closed) fails :nothing_available
+          continue
+        }
+
+        odds = odds_for(regrets_for(history), is_open, floor)
+        expect mixer.current_odds(closed).map(share => Int(share)) == odds
+        played = [1, 2, 3, 4].count(end => odds[..end].sum() <= roll)
+        choices.push(mixer.choose(roll, closed))
+        expect choices.last()?.action == played
+        history.push(Round { odds, is_open, played })
+
+        sums = List<i128>.filled_by(4, action => history.sum(round => round.odds[action]))
+        expect mixer.average_odds(closed).map(share => Int(share)) == odds_for(sums, is_open, 0)
+      }
+      :settle(pick, outcome) => {
+        if choices.is_empty() { continue }
+        at = Int(pick) % choices.size
+        if history[at].outcome is none {
+          settle(edit mixer, choices[at], outcome)
+          history[at].outcome = outcome
+        } else {
+          expect settle(edit mixer, choices[at], outcome) fails :not_pending
+        }
+      }
+    }
+
+    expect mixer.regrets().map(regret => regret.millionths) == regrets_for(history)
+    expect mixer.pending_count() == history.count(round => round.outcome is none)
+    expect mixer.average_odds().sum() == total_shares
+  }
+}
