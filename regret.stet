@@ -7,6 +7,7 @@ must only panic explicitly
 
 import ./core/amount
 import ./core/decision { Decision, Gain }
+import ./core/game
 import ./core/odds { Score }
 import ./core/problem
 
@@ -16,6 +17,7 @@ pub const total_shares = odds.total_shares
 pub type Share = odds.Share
 pub type Roll = odds.Roll
 pub type Amount = amount.Amount
+pub type WorstCase = game.WorstCase
 pub type Problem = problem.Problem
 
 // The action to play. Hand it back to the mixer that made it when its payoff is known. Each mixer
@@ -196,6 +198,18 @@ pub fn Mixer.regrets(self) -> List<Amount> {
   claim result.size == @actions.size and every i, each in result { each.millionths == @regret[i] }
 
   @regret.map(millionths => Amount { millionths })
+}
+
+// The rival's best reply to the average odds, and what they earn against it. `payoffs[i][j]` is
+// what action i is paid when the rival plays j.
+pub fn Mixer.worst_case(self, payoffs: [List<Int>], unavailable: [Action] = []) -> WorstCase
+    fails Problem {
+  claim succeeds
+    == (payoffs.size == @actions.size and game.is_table(payoffs) and @leaves_a_choice(unavailable))
+  claim if succeeds { game.is_worst(result, @average_odds(unavailable), payoffs) }
+
+  if payoffs.size != @actions.size or not game.is_table(payoffs) { fail :wrong_table_shape }
+  game.worst_case(@average_odds(unavailable), payoffs)
 }
 
 fn Mixer.settle(edit self, choice: Choice<Action>, gains: [Gain]) fails Problem {

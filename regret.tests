@@ -141,3 +141,22 @@ test "an unavailable action gets none of the average" {
   expect mixer.average_odds([:rock]) == [0, total_shares, 0]
   expect mixer.average_odds(Hand.all) fails :nothing_available
 }
+
+const hands: List<List<Int>> = [[0, -1, 1], [1, 0, -1], [-1, 1, 0]]
+
+test "the worst case is the rival's best reply to the average" {
+  var mixer = Mixer<Hand>.new(Hand.all, floor: 0)
+  _ = mixer.choose(0, [:scissors])
+  expect mixer.worst_case(hands) == WorstCase { reply: 1, payoff: Amount { millionths: -500_000 } }
+  expect mixer.worst_case(hands, [:rock])
+    == WorstCase { reply: 2, payoff: Amount { millionths: -1_000_000 } }
+  expect mixer.worst_case([[4, 1, 2], [4, 3, 2], [0, 0, 0]]).reply == 1
+}
+
+test "a table has to have a full row for each action" {
+  mixer = Mixer<Hand>.new(Hand.all, floor: 0)
+  expect mixer.worst_case([]) fails :wrong_table_shape
+  expect mixer.worst_case([[1], [2]]) fails :wrong_table_shape
+  expect mixer.worst_case([[], [], []]) fails :wrong_table_shape
+  expect mixer.worst_case([[1], [2, 3], [4]]) fails :wrong_table_shape
+}

@@ -12,6 +12,7 @@ pub type Problem =
   | not_pending
   | wrong_payoff_count
   | regret_too_large
+  | wrong_table_shape
 
 pub Problem is Shown {
   fn text(self) -> Text {
@@ -25,6 +26,7 @@ pub Problem is Shown {
       :not_pending => "the mixer isn't waiting for this choice's payoff"
       :wrong_payoff_count => "there has to be one payoff for each action"
       :regret_too_large => "this payoff would take a regret beyond the range of an Int"
+      :wrong_table_shape => "the table needs a row for each action, all as long and none empty"
     }
   }
 }
