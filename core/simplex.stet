@@ -1,0 +1,195 @@
+// Solves a zero-sum game by the simplex method. It uses big integers, since rounding can send the
+// method round in circles, or to a wrong answer when the payoffs differ greatly in size.
+
+import big { Integer }
+
+// Best play for both sides, and what it pays us in a round. Each number is a numerator over
+// `whole`.
+pub data Solution { ours: List<Integer>, theirs: List<Integer>, value: Integer, whole: Integer }
+
+// The linear program is to maximize the sum of the rival's weights, while none of our actions earns
+// more than 1 against them. The last row is the objective, and the last column has the bounds.
+// Every cell is a numerator over `divisor`.
+type Tableau {
+  cells: List<List<Integer>>,
+  divisor: Integer,
+
+  // The variable that each row and column stands for. The rival's actions are numbered first, and
+  // then ours.
+  row_labels: List<Int>,
+  column_labels: List<Int>,
+}
+  claim @cells.size == @row_labels.size + 1
+  claim every row in @cells { row.size == @column_labels.size + 1 }
+
+// `rows[i][j]` is what our action i is paid against their action j.
+pub fn solve(rows: [List<Int>]) -> Solution {
+  proved require rows.size > 0 and every row in rows { row.size == rows[0].size }
+
+  // The program needs positive payoffs. Adding the same amount to all of them only moves the value.
+  lowest = rows.filter_map(row => row.min()).min() else panic("the table has a payoff")
+  shift = Integer.from_int(1).sub_int(lowest)
+
+  var tableau = Tableau.new(rows, shift), is_stalled = false
+  while tableau.entering_column(is_stalled) is some(column) {
+    row = tableau.leaving_row(column)
+    is_stalled = tableau.bound(row).is_zero()
+    tableau.pivot(row, column)
+  }
+
+  tableau.solution(shift)
+}
+
+fn Tableau.new(rows: [List<Int>], shift: Integer) -> Tableau {
+  proved require rows.size > 0 and every row in rows { row.size == rows[0].size }
+
+  height = rows.size
+  width = rows[0].size
+  cells = List.filled_by(height + 1, i => List.filled_by(width + 1, j => {
+    if i == height {
+      Integer.from_int(if j == width { 0 } else { -1 })
+    } else if j == width {
+      Integer.from_int(1)
+    } else {
+      shift.add_int(rows[i][j])
+    }
+  }))
+
+  Tableau {
+    cells,
+    divisor: Integer.from_int(1),
+    row_labels: List.filled_by(height, i => width + i),
+    column_labels: List.filled_by(width, j => j),
+  }
+}
+
+fn Tableau.bound(self, row: Size) -> read Integer {
+  proved require row < @cells.size
+
+  @cells[row][@column_labels.size]
+}
+
+// Returns a column that improves the objective, or none at the optimum. The steepest is usually the
+// quickest way, but it can cycle among pivots that gain nothing. So after such a pivot this takes
+// the lowest label, which is Bland's rule, and can't cycle.
+fn Tableau.entering_column(self, is_stalled: Bool) -> Size? {
+  claim if result is some(column) { column < @column_labels.size }
+
+  costs = @cells[@row_labels.size]
+  var best: Size? = none
+  for column, label in @column_labels {
+    invariant if best is some(other) { other < column }
+
+    if costs[column].sign() >= 0 { continue }
+    is_better = match best {
+      none => true
+      some(other) if is_stalled => label < @column_labels[other]
+      some(other) => costs[column].compare(costs[other]) < 0
+    }
+
+    if is_better { best = column }
+  }
+
+  best
+}
+
+// Returns the row whose bound is reached first as the column's variable grows. Bland's rule needs a
+// tie to go to the lowest label.
+fn Tableau.leaving_row(self, column: Size) -> Size {
+  proved require column < @column_labels.size
+
+  claim result < @row_labels.size
+
+  var best: Size? = none
+  for row, label in @row_labels {
+    invariant if best is some(other) { other < row }
+
+    if @cells[row][column].sign() <= 0 { continue }
+    if best is some(other) {
+      order = @bound(row).mul(@cells[other][column]).compare(@bound(other).mul(@cells[row][column]))
+      if order > 0 or (order == 0 and label > @row_labels[other]) { continue }
+    }
+
+    best = row
+  }
+
+  best else panic("positive payoffs bound the program")
+}
+
+// Exchanges a row's variable with a column's. Each cell stays a determinant of some of the first
+// cells, so the division is exact, and the numbers grow slowly.
+fn Tableau.pivot(edit self, row: Size, column: Size) {
+  proved require row < @row_labels.size and column < @column_labels.size
+
+  pivot_row = copy @cells[row]
+  pivot = pivot_row[column]
+  for i, edit cells in @cells {
+    if i == row {
+      cells[column] = copy @divisor
+      continue
+    }
+
+    factor = copy cells[column]
+    for j, edit cell in cells {
+      cell = if j == column {
+        factor.neg()
+      } else {
+        scaled = cell.mul(pivot).sub(factor.mul(pivot_row[j]))
+        scaled.div_rem_truncated(@divisor)?.quotient else panic("every pivot is positive")
+      }
+    }
+  }
+
+  @divisor = pivot
+  swap(edit @row_labels[row], edit @column_labels[column])
+}
+
+// At the optimum, the bounds are the rival's weights and the objective's row has ours. Each side's
+// weights add up to the objective, which is 1 over the shifted game's value.
+fn Tableau.solution(self, shift: Integer) -> Solution {
+  height = @row_labels.size
+  width = @column_labels.size
+  var weights = List.filled(width + height, Integer.from_int(0))
+  for row, label in @row_labels {
+    if 0 <= label < width { weights[label] = @bound(row) }
+  }
+
+  for column, label in @column_labels {
+    if width <= label < width + height { weights[label] = @cells[height][column] }
+  }
+
+  whole = @bound(height)
+  Solution {
+    ours: weights[width..],
+    theirs: weights[..width],
+    value: @divisor.sub(shift.mul(whole)),
+    whole,
+  }
+}
+
+// Whether both sides' weights are odds, ours earn at least the value against every reply, and
+// theirs hold each of our actions to it. No other number than the game's value can pass.
+pub fn Solution.solves(self, rows: [List<Int>]) -> Bool {
+  if @ours.size != rows.size or rows.any(row => row.size != @theirs.size) { return false }
+  if not is_odds(@ours, @whole) or not is_odds(@theirs, @whole) { return false }
+
+  for j in 0..@theirs.size {
+    if dot(@ours, rows.map(row => row[j])).compare(@value) < 0 { return false }
+  }
+
+  rows.all(row => dot(@theirs, row).compare(@value) <= 0)
+}
+
+fn is_odds(weights: [Integer], whole: Integer) -> Bool {
+  whole.sign() > 0
+    and weights.all(weight => weight.sign() >= 0)
+    and dot(weights, List.filled(weights.size, 1)) == whole
+}
+
+fn dot(weights: [Integer], payoffs: [Int]) -> Integer {
+  proved require weights.size == payoffs.size
+
+  var sum = Integer.from_int(0)
+  for i, weight in weights { sum = sum.add(weight.mul_int(payoffs[i])) }
+  sum
+}
