@@ -24,3 +24,4 @@
 - A pending choice never expires, and reports may come in any order.
 - A choice joins the average when it's made, whether or not its payoff ever comes. The average includes the exploration that was played, but has no floor of its own. If none of the available actions has ever had a share, as before the first choice, it's even among them.
 - If several of the rival's replies are equally bad for us, the first is named.
+- When actions are unavailable, exploitability is that of the smaller game without them.

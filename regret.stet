@@ -18,6 +18,7 @@ pub type Share = odds.Share
 pub type Roll = odds.Roll
 pub type Amount = amount.Amount
 pub type WorstCase = game.WorstCase
+pub type Exploitability = game.Exploitability
 pub type Problem = problem.Problem
 
 // The action to play. Hand it back to the mixer that made it when its payoff is known. Each mixer
@@ -204,12 +205,41 @@ pub fn Mixer.regrets(self) -> List<Amount> {
 // what action i is paid when the rival plays j.
 pub fn Mixer.worst_case(self, payoffs: [List<Int>], unavailable: [Action] = []) -> WorstCase
     fails Problem {
-  claim succeeds
-    == (payoffs.size == @actions.size and game.is_table(payoffs) and @leaves_a_choice(unavailable))
+  claim succeeds == (@fits(payoffs) and @leaves_a_choice(unavailable))
   claim if succeeds { game.is_worst(result, @average_odds(unavailable), payoffs) }
 
-  if payoffs.size != @actions.size or not game.is_table(payoffs) { fail :wrong_table_shape }
+  if not @fits(payoffs) { fail :wrong_table_shape }
   game.worst_case(@average_odds(unavailable), payoffs)
+}
+
+// How much less the average odds earn against the rival's best reply than the best possible odds
+// of the available actions would. This solves the game, which is slow for a large table. To follow
+// the progress there, call it once, and then compare its `game_value` with `worst_case`.
+pub fn Mixer.exploitability(
+  self,
+  payoffs: [List<Int>],
+  unavailable: [Action] = [],
+) -> Exploitability fails Problem {
+  claim succeeds == (@fits(payoffs) and @leaves_a_choice(unavailable))
+  claim if succeeds {
+    game.is_worst(result.worst_case, @average_odds(unavailable), payoffs)
+  }
+
+  claim if succeeds {
+    result.loss.millionths == result.game_value.millionths - result.worst_case.payoff.millionths
+  }
+
+  if not @fits(payoffs) { fail :wrong_table_shape }
+  game.exploitability(@average_odds(unavailable), @availability(unavailable), payoffs)
+}
+
+fn Mixer.fits(self, payoffs: [List<Int>]) -> Bool {
+  claim result
+    == (payoffs.size == @actions.size
+      and payoffs[0].size > 0
+      and every row in payoffs { row.size == payoffs[0].size })
+
+  payoffs.size == @actions.size and game.is_table(payoffs)
 }
 
 fn Mixer.settle(edit self, choice: Choice<Action>, gains: [Gain]) fails Problem {

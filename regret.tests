@@ -160,3 +160,31 @@ test "a table has to have a full row for each action" {
   expect mixer.worst_case([[], [], []]) fails :wrong_table_shape
   expect mixer.worst_case([[1], [2, 3], [4]]) fails :wrong_table_shape
 }
+
+test "exploitability is measured from the game's value, and rounded up" {
+  mixer = Mixer<Text>.new(["one", "two"], floor: 0)
+  found = mixer.exploitability([[-2, 3], [3, -4]])
+  expect "{found.game_value} {found.worst_case.payoff} {found.loss}"
+    == "0.083334 -0.500000 0.583334"
+  expect mixer.exploitability([[2, -3], [-3, 4]]).game_value.millionths == -83_333
+  expect mixer.exploitability([[1], [2, 3]]) fails :wrong_table_shape
+}
+
+test "perfect play can't be exploited, even in a losing game" {
+  mixer = Mixer<Text>.new(["heads", "tails"], floor: 0)
+  expect mixer.exploitability([[-9, -11], [-11, -9]]).loss.millionths == 0
+}
+
+test "the best possible odds can't use an unavailable action either" {
+  found = Mixer<Hand>.new(Hand.all, floor: 0).exploitability(hands, [:scissors])
+  expect "{found.game_value} {found.loss}" == "-0.333333 0.166667"
+}
+
+test "no odds do better than the game's value" (table: [[Int; 3]; 3], earlier: List<[i32; 3]>) {
+  var mixer = Mixer<Hand>.new(Hand.all, floor: 0)
+  for payoffs in earlier {
+    mixer.report_all(mixer.choose(0), payoffs.map(payoff => Int(payoff)))
+  }
+
+  expect mixer.exploitability(table.map(row => copy row[..])).loss.millionths >= 0
+}

@@ -3,10 +3,15 @@
 
 import ./amount { Amount }
 import ./odds { Share, total_shares }
+import ./simplex
 
 // The rival's best reply to some odds, as a column of the table, and what we're then paid in an
 // average round.
 pub data WorstCase { reply: Size, payoff: Amount }
+
+// `game_value` is the most that any odds can be sure of in an average round, rounded up to a
+// millionth. `loss` is how far the worst case falls short of that, and is 0 for perfect play.
+pub data Exploitability { loss: Amount, game_value: Amount, worst_case: WorstCase }
 
 pub fn is_table(rows: [List<Int>]) -> Bool {
   not rows.is_empty() and rows.all(row => row.size == rows[0].size and not row.is_empty())
@@ -17,6 +22,7 @@ pub fn worst_case(shares: [Share], rows: [List<Int>]) -> WorstCase {
   proved require is_table(rows) and shares.size == rows.size <= total_shares
 
   claim is_worst(result, shares, rows)
+  claim -(1 << 104) <= result.payoff.millionths <= 1 << 104
 
   var worst = WorstCase { reply: 0, payoff: payoff_against(shares, rows, 0) }
   for reply in 1..rows[0].size {
@@ -28,6 +34,44 @@ pub fn worst_case(shares: [Share], rows: [List<Int>]) -> WorstCase {
   }
 
   worst
+}
+
+pub fn exploitability(shares: [Share], available: [Bool], rows: [List<Int>]) -> Exploitability {
+  proved require is_table(rows) and shares.size == rows.size <= total_shares
+  proved require available.size == rows.size and available.has(true)
+
+  claim is_worst(result.worst_case, shares, rows)
+  claim result.loss.millionths == result.game_value.millionths - result.worst_case.payoff.millionths
+
+  var playable = List<List<Int>>()
+  for i, row in rows {
+    invariant every kept in playable { kept.size == rows[0].size }
+    invariant playable.is_empty() == not available[..i].has(true)
+
+    if available[i] { playable.push(row) }
+  }
+
+  best = value_of(playable)
+  worst = worst_case(shares, rows)
+  Exploitability {
+    loss: Amount { millionths: best - worst.payoff.millionths },
+    game_value: Amount { millionths: best },
+    worst_case: worst,
+  }
+}
+
+// Rounding up keeps a loss from being understated.
+fn value_of(rows: [List<Int>]) -> odds.Expected {
+  proved require is_table(rows)
+
+  solution = simplex.solve(rows)
+  if not solution.solves(rows) {
+    panic("the simplex method ends with best play for both sides")
+  }
+
+  rounded = solution.value.mul_int(total_shares).div_rounded(solution.whole, :ceiling)
+  millionths = rounded?.to_i128() else panic("a game's value lies among its payoffs")
+  odds.Expected.of(millionths) else panic("a game's value lies among its payoffs")
 }
 
 fn payoff_against(shares: [Share], rows: [List<Int>], reply: Size) -> Amount {
