@@ -1,0 +1,70 @@
+// Plays whole matches, to see that the odds end up where the theory says.
+
+import random
+import regret { Choice, Mixer, total_shares }
+
+// Rock, paper, scissors, where rock's win counts double. Best play is 1/4, 1/2, 1/4.
+const hands: List<List<Int>> = [[0, -1, 2], [1, 0, -1], [-2, 1, 0]]
+
+type Feedback = every_payoff | own_payoff
+
+fn report(edit mixer: Mixer<Int>, ours: Choice<Int>, theirs: Choice<Int>, feedback: Feedback) {
+  match feedback {
+    :every_payoff => mixer.report_all(ours, hands.map(row => row[theirs.action]))
+    :own_payoff => mixer.report_payoff(ours, hands[ours.action][theirs.action])
+  }
+}
+
+// Two mixers play each other, and hear of each round `delay` rounds later.
+fn loss_after_match(feedback: Feedback, floor: regret.Share, delay: Int, seed: Int) -> F64 {
+  var rng = random.new(seed), waiting = Deque<(Choice<Int>, Choice<Int>)>()
+  var first = Mixer<Int>.new([0, 1, 2], floor), second = Mixer<Int>.new([0, 1, 2], floor)
+  for _ in 0..50_000 {
+    waiting.push_back(
+      (first.choose(rng.below(total_shares)), second.choose(rng.below(total_shares)))
+    )
+    if waiting.size > delay and waiting.pop_front() is some((ours, theirs)) {
+      report(edit first, ours, theirs, feedback)
+      report(edit second, theirs, ours, feedback)
+    }
+  }
+
+  first.exploitability(hands).loss.to_float()
+}
+
+// Even odds lose 0.333 a round in this game.
+test "the average becomes hard to exploit when every payoff is reported" {
+  // Regret grows with the square root of the delay, since a mistake is repeated until it's heard
+  // of.
+  delay = each(0, 10)
+  expect loss_after_match(:every_payoff, 0, delay, seed: each(1, 2)) < 0.015 * F64(delay + 1).sqrt()
+}
+
+test "the average becomes hard to exploit from the received payoffs alone" {
+  expect loss_after_match(:own_payoff, 30_000, delay: each(0, 10), seed: each(1, 2)) < 0.06
+}
+
+test "a rival's habit is punished, and so is the next one" {
+  var rng = random.new(7), mixer = Mixer<Int>.new([0, 1, 2], floor: 30_000)
+  for (habit, answer, rounds) in [(0, 1, 1000), (1, 2, 10_000)] {
+    for _ in 0..rounds {
+      choice = mixer.choose(rng.below(total_shares))
+      mixer.report_payoff(choice, hands[choice.action][habit])
+    }
+
+    expect mixer.current_odds()[answer] > 800_000
+  }
+}
+
+// This is regret matching's guarantee: no regret passes the payoffs' spread, 3, times the square
+// root of actions times rounds.
+test "a rival who always sees the odds and plays the best reply causes little regret" {
+  var mixer = Mixer<Int>.new([0, 1, 2], floor: 0)
+  for round in 1..=10_000 {
+    odds = mixer.current_odds()
+    earnings = [0, 1, 2].map(reply => [0, 1, 2].sum(action => odds[action] * hands[action][reply]))
+    reply = earnings.find_min_by(earned => earned) else panic("there are three replies")
+    mixer.report_all(mixer.choose(0), hands.map(row => row[reply]))
+    expect mixer.regrets().all(regret => regret.to_float() <= 3.0 * F64(3 * round).sqrt())
+  }
+}
