@@ -1,0 +1,11 @@
+import system { FakeLog, FakeStdout }
+
+test "the taker ends up next to the best possible odds" {
+  var stdout = FakeStdout.new()
+  code = with Console = edit stdout, Log = FakeLog.new() { main() }
+  expect code == 0
+  expect stdout.out.utf8_lossy().lines().last_items(2) == [
+    " 100000  43.1%  22.6%  34.3%  0.07",
+    "The best possible odds are sure of 73.86 goals in 100.",
+  ]
+}
