@@ -86,6 +86,17 @@ pub fn Mixer.current_odds(self, unavailable: [Action] = []) -> List<Share> fails
     }
   }
 
+  // Beyond the floor, nothing goes to an action without positive regret while another has some.
+  claim if succeeds {
+    every i in 0..@actions.size {
+      every j in 0..@actions.size {
+        if @regret[i] <= 0 and @regret[j] > 0 and not unavailable.has(@actions[j]) {
+          result[i] <= @floor
+        }
+      }
+    }
+  }
+
   odds.from_scores(@regret, @availability(unavailable), @floor)
 }
 
