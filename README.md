@@ -1,3 +1,77 @@
 # regret
 
-A Stet package that adjusts the odds of each action by regret matching. SPEC.md describes it.
+A Stet package for repeated decisions against a rival who adapts, where any fixed choice would be exploited. It keeps each action's *regret*, the gain that was missed by not playing it, and favors the actions in proportion to it. You supply the random numbers, and it does no input or output.
+
+Add it to a program with `stet add DIR games/regret`, where DIR is this folder.
+
+```stet
+import games/regret { Mixer, total_shares }
+import random
+
+type Hand = rock | paper | scissors
+
+// What we're paid, with a row for each of our hands and a column for each of the rival's.
+const payoffs: List<List<Int>> = [[0, -1, 1], [1, 0, -1], [-1, 1, 0]]
+
+fn main() {
+  // Use a seed that the rival can't guess.
+  var rng = random.new(Random.below(Int.max_value()))
+  var mixer = Mixer<Hand>.new(Hand.all, floor: 10_000)  // Each hand gets at least 1%.
+
+  var rival = Hand.rock
+  for _ in 0..100_000 {
+    choice = mixer.choose(rng.below(total_shares))
+    mixer.report_payoff(choice, payoffs[Int(choice.action)][Int(rival)])
+
+    // This rival plays whatever beats our last hand.
+    rival = Hand.all[(Int(choice.action) + 1) % 3]
+  }
+
+  Console.print("average odds: {mixer.average_odds()}")
+  Console.print("a best reply would cost us {mixer.exploitability(payoffs).loss} a round")
+}
+```
+
+demo/main.stet has two mixers learn from each other, with one kind of report each.
+
+## Calls
+
+Odds are lists of whole-number shares, in the order of the actions, that add up to `total_shares` (1,000,000). Payoffs are Ints, and more is better.
+
+| Call | What it does |
+|-|-|
+| `Mixer<Action>.new(actions, floor)` | Starts with no regret. Each available action always gets at least `floor` shares. |
+| `choose(roll)` | Draws an action, given a random number from 0 to 999,999. It returns a `Choice`, whose `action` is the one to play. |
+| `report_payoff(choice, payoff)` | Learns from the payoff that was received. |
+| `report_all(choice, payoffs)` | Learns from what every action would have paid, which is much quicker. |
+| `abandon(choice)` | Stops waiting for a payoff. |
+| `current_odds()`, `average_odds()` | The odds for the next choice, and the average over the choices so far. |
+| `regrets()`, `pending_count()` | Each action's regret, and how many choices await a payoff. |
+| `worst_case(table)` | The rival's best reply to the average odds, and what they earn against it. |
+| `exploitability(table)` | The same, with the `game_value` that the best possible odds are sure of, and the `loss` by which the average falls short of it. |
+
+`choose`, both kinds of odds and the last two calls take an optional list of the actions that are unavailable, as in `mixer.choose(roll, unavailable: [:rock])`. Regrets and earnings are `Amount`s, which print, and have `millionths` and `to_float()`. A refused call fails with a `Problem` (core/problem.stet).
+
+- **Payoffs may come late, and in any order.** Keep the `Choice`, and give it back to the mixer that made it, which can't tell it from another mixer's with the same number and action. A pending choice takes memory until it's reported or abandoned.
+- **With `report_payoff`, set a floor,** such as 5% of the total split among the actions, or an action that starts badly may never be tried again. It also learns fastest when the payoffs are centered on 0, so report a win and a loss as 1 and -1, and not 101 and 99. With `report_all`, a floor of 0 is fine.
+- **The average becomes hard to exploit when the rival adapts well,** as another mixer does. Against a rival with a habit, the mixer punishes the habit, and its average is then exploitable too.
+- **Speed.** In bench/main.stet, a round takes about 0.2 µs with 3 actions, and 4 µs with 100. `exploitability` solves the game exactly, which for a random table of payoffs up to 1,000 takes 50 ms at 50 by 50, 3 s at 100 by 100 and 85 s at 200 by 200, and longer with larger payoffs. `worst_case` only reads the table once.
+
+NOTES.md has the finer rules.
+
+## What's proved
+
+- Current and average odds add up to exactly the total. An unavailable action gets no share, and is never chosen.
+- In the current odds, every available action gets the floor, and the rest is in proportion to positive regret, to within one share. An action without positive regret gets only the floor while an available one has some.
+- A choice is drawn from the current odds, by laying the shares end to end and taking the action that the roll lands on.
+- A report changes the regrets by an amount that depends only on its payoffs, the chosen action, and the odds and available actions when the choice was made, whatever has happened since.
+- A choice can be reported or abandoned only once, and a refused call changes nothing.
+- The average is in proportion to the sum of the odds that the choices were made with, to within one share.
+- The worst case is what the named reply pays against the average odds, and no reply pays less.
+- In the package's own code, no index or arithmetic goes out of range, short of 2^56 choices.
+
+The proofs about `Mixer` are checked with Int for its actions.
+
+**Checked on every call:** the game's solution, from which `game_value` and `loss` come, is checked exactly against best play for both sides, and a wrong one would panic.
+
+**Only tested:** that check itself, leaving the unavailable actions out of the game, rounding its value up so that the loss is never understated, and that the solver finishes; that a lone payoff teaches on average what all of them would; that play becomes hard to exploit over a match; and how an `Amount` prints. The mixer is also compared with a model that keeps the whole history.
