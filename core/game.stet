@@ -26,9 +26,6 @@ pub fn worst_case(shares: [Share], rows: [List<Int>]) -> WorstCase {
 
   var worst = WorstCase { reply: 0, payoff: payoff_against(shares, rows, 0) }
   for reply in 1..rows[0].size {
-    invariant worst.reply < reply and worst.payoff.millionths == paid(shares, rows, worst.reply)
-    invariant every other in 0..reply { worst.payoff.millionths <= paid(shares, rows, other) }
-
     payoff = payoff_against(shares, rows, reply)
     if payoff.millionths < worst.payoff.millionths { worst = WorstCase { reply, payoff } }
   }

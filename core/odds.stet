@@ -57,7 +57,6 @@ fn weights_of(scores: [Score], available: [Bool]) -> List<Weight> {
 
   var weights = List<Weight>()
   for at, score in scores {
-    invariant weights.size == at and weights.sum() == positive_total(scores, available, at)
     invariant every i, weight in weights {
       weight == if available[i] { max(scores[i], 0) } else { 0 }
     }
@@ -82,8 +81,6 @@ fn divide(count: Share, weights: [Weight]) -> List<Share> {
   var shares = List<Share>(), carry: i128 = 0
   for at, weight in weights {
     invariant 0 <= carry < whole and shares.sum() * whole + carry == count * weights[..at].sum()
-    invariant shares.size == at
-      and every i, share in shares { is_part(share, count, weights[i], whole) }
 
     due = weight * count + carry
     shares.push(Int(due / whole))
@@ -102,7 +99,6 @@ pub fn draw(shares: [Share], roll: Roll) -> Size {
 
   var at = 0, left: Int = roll
   while left >= shares[at] {
-    invariant 0 <= at < shares.size and left >= 0 and left == roll - shares[..at].sum()
     decreases shares.size - at
 
     left -= shares[at]

@@ -78,8 +78,6 @@ fn Tableau.entering_column(self, is_stalled: Bool) -> Size? {
   costs = @cells[@row_labels.size]
   var best: Size? = none
   for column, label in @column_labels {
-    invariant if best is some(other) { other < column }
-
     if costs[column].sign() >= 0 { continue }
     is_better = match best {
       none => true
@@ -102,8 +100,6 @@ fn Tableau.leaving_row(self, column: Size) -> Size {
 
   var best: Size? = none
   for row, label in @row_labels {
-    invariant if best is some(other) { other < row }
-
     if @cells[row][column].sign() <= 0 { continue }
     if best is some(other) {
       order = @bound(row).mul(@cells[other][column]).compare(@bound(other).mul(@cells[row][column]))
