@@ -153,6 +153,18 @@ test "the worst case is the rival's best reply to the average" {
   expect mixer.worst_case([[4, 1, 2], [4, 3, 2], [0, 0, 0]]).reply == 1
 }
 
+test "the first of several equally bad replies is named" {
+  mixer = Mixer<Text>.new(["bid", "ask"], floor: 0)
+  expect mixer.worst_case([[5, 5, 5], [5, 5, 5]]).reply == 0
+  expect mixer.worst_case([[0, 9, 2], [2, 9, 0]]).reply == 0
+  expect mixer.exploitability([[9, 0, 9, 2, 1], [9, 2, 9, 0, 1]]).worst_case.reply == 1
+
+  // These only tie once the row that tells them apart is left out.
+  table: List<List<Int>> = [[3, 1, 1], [0, 0, -9]]
+  expect mixer.worst_case(table).reply == 2
+  expect mixer.worst_case(table, ["ask"]).reply == 1
+}
+
 test "a table has to have a full row for each action" {
   mixer = Mixer<Hand>.new(Hand.all, floor: 0)
   expect mixer.worst_case([]) fails :wrong_table_shape

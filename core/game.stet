@@ -17,7 +17,6 @@ pub fn is_table(rows: [List<Int>]) -> Bool {
   not rows.is_empty() and rows.all(row => row.size == rows[0].size and not row.is_empty())
 }
 
-// If several replies are as bad, it returns the first.
 pub fn worst_case(shares: [Share], rows: [List<Int>]) -> WorstCase {
   proved require is_table(rows) and shares.size == rows.size <= total_shares
 
@@ -81,12 +80,14 @@ fn payoff_against(shares: [Share], rows: [List<Int>], reply: Size) -> Amount {
   Amount { millionths: odds.expected_payoff(shares, rows.map(row => row[reply])) }
 }
 
-// Whether the reply pays what's said, and no other pays less.
+// Whether the reply pays what's said, no other pays less, and it's the first of any that are as
+// bad.
 pub spec fn is_worst(worst: WorstCase, shares: [Share], rows: [List<Int>]) -> Bool {
   rows.size > 0
     and worst.reply < rows[0].size
     and worst.payoff.millionths == paid(shares, rows, worst.reply)
-    and every other in 0..rows[0].size { worst.payoff.millionths <= paid(shares, rows, other) }
+    and (every other in 0..rows[0].size { worst.payoff.millionths <= paid(shares, rows, other) })
+    and every earlier in 0..worst.reply { worst.payoff.millionths < paid(shares, rows, earlier) }
 }
 
 spec fn paid(shares: [Share], rows: [List<Int>], reply: Int) -> Int {
