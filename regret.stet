@@ -8,6 +8,7 @@ must only panic explicitly
 import ./core/amount
 import ./core/decision { Decision, Gain }
 import ./core/game
+import ./core/mix
 import ./core/odds { Score }
 import ./core/problem
 
@@ -238,6 +239,12 @@ pub fn Mixer.exploitability(
 
   claim if succeeds {
     result.loss.millionths == result.game_value.millionths - result.worst_case.payoff.millionths
+  }
+
+  // The loss is never understated: no odds at all could gain more than that on the average.
+  claim if succeeds {
+    reported = result.worst_case.payoff.millionths + result.loss.millionths
+    result.loss.millionths >= 0 and not mix.can_beat(reported, @allowed(unavailable), payoffs)
   }
 
   if not @fits(payoffs) { fail :wrong_table_shape }

@@ -2,6 +2,7 @@
 // column for each of the rival's, and holds what we're paid.
 
 import ./amount { Amount }
+import ./mix
 import ./odds { Share, total_shares }
 import ./simplex
 
@@ -35,9 +36,57 @@ pub fn worst_case(shares: [Share], rows: [List<Int>]) -> WorstCase {
 pub fn exploitability(shares: [Share], available: [Bool], rows: [List<Int>]) -> Exploitability {
   proved require is_table(rows) and shares.size == rows.size <= total_shares
   proved require available.size == rows.size and available.has(true)
+  proved require shares.sum() == total_shares
+  proved require every i, share in shares { available[i] or share == 0 }
 
   claim is_worst(result.worst_case, shares, rows)
   claim result.loss.millionths == result.game_value.millionths - result.worst_case.payoff.millionths
+  claim not mix.can_beat(result.game_value.millionths, available, rows)
+  claim result.loss.millionths >= 0
+
+  best = value_of(available, rows)
+  worst = worst_case(shares, rows)
+
+  // These odds are a mix too, so they can't be sure of more than the game's value.
+  prove every reply in 0..rows[0].size {
+    mix.earned(shares, rows, reply) == paid(shares, rows, reply)
+  }
+
+  prove best >= worst.payoff.millionths by {
+    if best < worst.payoff.millionths { mix.is_witness(shares, best, available, rows) }
+  }
+
+  Exploitability {
+    loss: Amount { millionths: best - worst.payoff.millionths },
+    game_value: Amount { millionths: best },
+    worst_case: worst,
+  }
+}
+
+// The value of the game without the unavailable actions. Rounding up keeps a loss from being
+// understated.
+fn value_of(available: [Bool], rows: [List<Int>]) -> odds.Expected {
+  proved require is_table(rows) and available.size == rows.size and available.has(true)
+
+  claim not mix.can_beat(result, available, rows)
+
+  playable = playable_rows(available, rows)
+  solution = simplex.solve(playable)
+  if not solution.solves(playable) {
+    panic("the simplex method ends with best play for both sides")
+  }
+
+  rounded = solution.value.mul_int(total_shares).div_rounded(solution.whole, :ceiling)
+  millionths = rounded?.to_i128() else panic("a game's value lies among its payoffs")
+  proof mix.rival_sets_a_limit(simplex.values(solution.theirs), millionths, available, rows)
+  odds.Expected.of(millionths) else panic("a game's value lies among its payoffs")
+}
+
+fn playable_rows(available: [Bool], rows: [List<Int>]) -> List<List<Int>> {
+  proved require is_table(rows) and available.size == rows.size and available.has(true)
+
+  claim result.size > 0 and every kept in result { kept.size == rows[0].size }
+  claim every i, row in rows { not available[i] or result.has(row) }
 
   var playable = List<List<Int>>()
   for i, row in rows {
@@ -47,27 +96,7 @@ pub fn exploitability(shares: [Share], available: [Bool], rows: [List<Int>]) -> 
     if available[i] { playable.push(row) }
   }
 
-  best = value_of(playable)
-  worst = worst_case(shares, rows)
-  Exploitability {
-    loss: Amount { millionths: best - worst.payoff.millionths },
-    game_value: Amount { millionths: best },
-    worst_case: worst,
-  }
-}
-
-// Rounding up keeps a loss from being understated.
-fn value_of(rows: [List<Int>]) -> odds.Expected {
-  proved require is_table(rows)
-
-  solution = simplex.solve(rows)
-  if not solution.solves(rows) {
-    panic("the simplex method ends with best play for both sides")
-  }
-
-  rounded = solution.value.mul_int(total_shares).div_rounded(solution.whole, :ceiling)
-  millionths = rounded?.to_i128() else panic("a game's value lies among its payoffs")
-  odds.Expected.of(millionths) else panic("a game's value lies among its payoffs")
+  playable
 }
 
 fn payoff_against(shares: [Share], rows: [List<Int>], reply: Size) -> Amount {

@@ -176,7 +176,7 @@ pub fn Solution.solves(self, rows: [List<Int>]) -> Bool {
     invariant every reply in 0..j { mix.earned(values(@ours), rows, reply) >= @value.value() }
 
     spec column = rows.map(row => row[j])
-    prove mix.conceded(values(@ours), column) == mix.earned(values(@ours), rows, j)
+    prove mix.weighed(values(@ours), column) == mix.earned(values(@ours), rows, j)
 
     if dot(@ours, rows.map(row => row[j])).compare(@value) < 0 { return false }
   }
@@ -196,11 +196,11 @@ fn is_odds(weights: [Integer], whole: Integer) -> Bool {
 fn dot(weights: [Integer], payoffs: [Int]) -> Integer {
   proved require weights.size == payoffs.size
 
-  claim result.value() == mix.conceded(values(weights), payoffs)
+  claim result.value() == mix.weighed(values(weights), payoffs)
 
   var sum = Integer.from_int(0)
   for i, weight in weights {
-    invariant sum.value() == mix.conceded(values(weights)[..i], payoffs)
+    invariant sum.value() == mix.weighed(values(weights)[..i], payoffs)
 
     sum = sum.add(weight.mul_int(payoffs[i]))
   }
@@ -218,7 +218,7 @@ pub spec fn Solution.is_best_play(self, rows: [List<Int>]) -> Bool {
     and mix.is_mix(theirs)
     and ours.sum() == theirs.sum() == @whole.value()
     and (every reply in 0..theirs.size { mix.earned(ours, rows, reply) >= @value.value() })
-    and every row in rows { mix.conceded(theirs, row) <= @value.value() }
+    and every row in rows { mix.weighed(theirs, row) <= @value.value() }
 }
 
 pub spec fn values(numbers: [Integer]) -> [Int] { numbers.map(number => number.value()) }
