@@ -247,6 +247,11 @@ pub fn Mixer.exploitability(
     result.loss.millionths >= 0 and not mix.can_beat(reported, @allowed(unavailable), payoffs)
   }
 
+  // Nor is it overstated, except by rounding: some odds come within a millionth of the value.
+  claim if succeeds {
+    mix.can_beat(result.game_value.millionths - 1, @allowed(unavailable), payoffs)
+  }
+
   if not @fits(payoffs) { fail :wrong_table_shape }
   game.exploitability(@average_odds(unavailable), @availability(unavailable), payoffs)
 }

@@ -42,6 +42,7 @@ pub fn exploitability(shares: [Share], available: [Bool], rows: [List<Int>]) -> 
   claim is_worst(result.worst_case, shares, rows)
   claim result.loss.millionths == result.game_value.millionths - result.worst_case.payoff.millionths
   claim not mix.can_beat(result.game_value.millionths, available, rows)
+  claim mix.can_beat(result.game_value.millionths - 1, available, rows)
   claim result.loss.millionths >= 0
 
   best = value_of(available, rows)
@@ -68,7 +69,7 @@ pub fn exploitability(shares: [Share], available: [Bool], rows: [List<Int>]) -> 
 fn value_of(available: [Bool], rows: [List<Int>]) -> odds.Expected {
   proved require is_table(rows) and available.size == rows.size and available.has(true)
 
-  claim not mix.can_beat(result, available, rows)
+  claim not mix.can_beat(result, available, rows) and mix.can_beat(result - 1, available, rows)
 
   playable = playable_rows(available, rows)
   solution = simplex.solve(playable)
@@ -79,17 +80,25 @@ fn value_of(available: [Bool], rows: [List<Int>]) -> odds.Expected {
   rounded = solution.value.mul_int(total_shares).div_rounded(solution.whole, :ceiling)
   millionths = rounded?.to_i128() else panic("a game's value lies among its payoffs")
   proof mix.rival_sets_a_limit(simplex.values(solution.theirs), millionths, available, rows)
+  proof mix.smaller_game_sets_a_floor(
+    simplex.values(solution.ours),
+    millionths - 1,
+    available,
+    rows,
+  )
   odds.Expected.of(millionths) else panic("a game's value lies among its payoffs")
 }
 
 fn playable_rows(available: [Bool], rows: [List<Int>]) -> List<List<Int>> {
   proved require is_table(rows) and available.size == rows.size and available.has(true)
 
+  claim result == mix.kept_rows(available, rows, rows.size)
   claim result.size > 0 and every kept in result { kept.size == rows[0].size }
   claim every i, row in rows { not available[i] or result.has(row) }
 
   var playable = List<List<Int>>()
   for i, row in rows {
+    invariant playable == mix.kept_rows(available, rows, i)
     invariant every kept in playable { kept.size == rows[0].size }
     invariant playable.is_empty() == not available[..i].has(true)
 

@@ -37,6 +37,17 @@ pub spec fn weighed(weights: [Int], amounts: [Int]) -> Int {
   range_list(0, weights.size).sum(i => (weights.get(i) else 0) * (amounts.get(i) else 0))
 }
 
+// The rows of the available actions, among the first `count`.
+pub spec fn kept_rows(available: [Bool], rows: [List<Int>], count: Int) -> [List<Int>] {
+  if count <= 0 { return [] }
+  before = kept_rows(available, rows, count - 1)
+  if available.get(count - 1) == true and rows.get(count - 1) is some(row) {
+    before + [row]
+  } else {
+    before
+  }
+}
+
 spec fn width(rows: [List<Int>]) -> Int { rows.first()?.size else 0 }
 
 spec fn cell(rows: [List<Int>], i: Int, j: Int) -> Int { rows.get(i)?.get(j) else 0 }

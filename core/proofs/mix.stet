@@ -113,3 +113,109 @@ proof fn mean_is_at_most(weights: [Int], amounts: [Int], limit: Int) {
     mean_is_at_most(weights[..weights.size - 1], amounts[..weights.size - 1], limit)
   }
 }
+
+// A mix of the game without the unavailable actions is one of the whole game too.
+pub proof fn smaller_game_sets_a_floor(
+  ours: [Int],
+  millionths: Int,
+  available: [Bool],
+  rows: [List<Int>],
+) {
+  kept = kept_rows(available, rows, rows.size)
+
+  require is_mix(ours) and ours.size == kept.size and available.size == rows.size
+  require every reply in 0..width(rows) {
+    earned(ours, kept, reply) * 1_000_000 > millionths * ours.sum()
+  }
+
+  claim can_beat(millionths, available, rows)
+
+  whole = spread(ours, available, rows.size)
+  spread_is_allowed(ours, available, rows, rows.size)
+  prove every reply in 0..width(rows) {
+    earned(whole, rows, reply) == earned(ours, kept, reply)
+  } by {
+    spread_earns_the_same(ours, available, rows, rows.size, reply)
+  }
+
+  is_witness(whole, millionths, available, rows)
+}
+
+// Puts the weights at the available actions among the first `count`, and 0 at the others.
+spec fn spread(weights: [Int], available: [Bool], count: Int) -> [Int] {
+  claim result.size == max(count, 0)
+
+  if count <= 0 { return [] }
+  if available.get(count - 1) == true and weights.last() is some(last) {
+    spread(weights[..weights.size - 1], available, count - 1) + [last]
+  } else {
+    spread(weights, available, count - 1) + [0]
+  }
+}
+
+proof fn spread_is_allowed(weights: [Int], available: [Bool], rows: [List<Int>], count: Int) {
+  require 0 <= count <= rows.size == available.size
+  require weights.size == kept_rows(available, rows, count).size
+  require every weight in weights { weight >= 0 }
+
+  claim spread(weights, available, count).sum() == weights.sum()
+  claim every i, weight in spread(weights, available, count) {
+    weight >= 0 and (available[i] or weight == 0)
+  }
+
+  if count > 0 {
+    rest = if available[count - 1] { weights[..weights.size - 1] } else { weights }
+    spread_is_allowed(rest, available, rows, count - 1)
+  }
+}
+
+proof fn spread_earns_the_same(
+  weights: [Int],
+  available: [Bool],
+  rows: [List<Int>],
+  count: Int,
+  reply: Int,
+) {
+  require 0 <= count <= rows.size == available.size
+  require weights.size == kept_rows(available, rows, count).size
+
+  claim earned(spread(weights, available, count), rows, reply)
+    == earned(weights, kept_rows(available, rows, count), reply)
+
+  if count > 0 {
+    rest = if available[count - 1] { weights[..weights.size - 1] } else { weights }
+    spread_earns_the_same(rest, available, rows, count - 1, reply)
+    earned_by_last(
+      spread(weights, available, count),
+      rows,
+      spread(rest, available, count - 1),
+      rows,
+      reply,
+    )
+    if available[count - 1] {
+      earned_by_last(
+        weights,
+        kept_rows(available, rows, count),
+        rest,
+        kept_rows(available, rows, count - 1),
+        reply,
+      )
+    }
+  }
+}
+
+proof fn earned_by_last(
+  ours: [Int],
+  rows: [List<Int>],
+  fewer: [Int],
+  fewer_rows: [List<Int>],
+  reply: Int,
+) {
+  require ours.size == fewer.size + 1
+  require every i, weight in fewer {
+    ours[i] == weight and cell(rows, i, reply) == cell(fewer_rows, i, reply)
+  }
+
+  claim earned(ours, rows, reply)
+    == earned(fewer, fewer_rows, reply) + ours[fewer.size] * cell(rows, fewer.size, reply)
+}
