@@ -25,7 +25,7 @@ type Tableau {
 
 // `rows[i][j]` is what our action i is paid against their action j.
 pub fn solve(rows: [List<Int>]) -> Solution {
-  proved require rows.size > 0 and every row in rows { row.size == rows[0].size }
+  proved require rows.size > 0 and every row in rows { row.size == rows[0].size > 0 }
 
   // The program needs positive payoffs. Adding the same amount to all of them only moves the value.
   lowest = rows.filter_map(row => row.min()).min() else panic("the table has a payoff")
@@ -74,7 +74,11 @@ fn Tableau.bound(self, row: Size) -> read Integer {
 // quickest way, but it can cycle among pivots that gain nothing. So after such a pivot this takes
 // the lowest label, which is Bland's rule, and can't cycle.
 fn Tableau.entering_column(self, is_stalled: Bool) -> Size? {
-  claim if result is some(column) { column < @column_labels.size }
+  claim if result is some(column) { column < @column_labels.size and @improves(column) }
+  claim (result is none) == every column in 0..@column_labels.size { not @improves(column) }
+  claim if is_stalled and result is some(column) {
+    every other, label in @column_labels { not @improves(other) or @column_labels[column] <= label }
+  }
 
   costs = @cells[@row_labels.size]
   var best: Size? = none
@@ -97,10 +101,15 @@ fn Tableau.entering_column(self, is_stalled: Bool) -> Size? {
 fn Tableau.leaving_row(self, column: Size) -> Size {
   proved require column < @column_labels.size
 
-  claim result < @row_labels.size
+  claim result < @row_labels.size and @is_first_bound(result, column, @row_labels.size)
 
   var best: Size? = none
   for row, label in @row_labels {
+    invariant match best {
+      none => every other in 0..row { @at(other, column) <= 0 }
+      some(first) => first < row and @is_first_bound(first, column, row)
+    }
+
     if @cells[row][column].sign() <= 0 { continue }
     if best is some(other) {
       order = @bound(row).mul(@cells[other][column]).compare(@bound(other).mul(@cells[row][column]))
@@ -206,6 +215,26 @@ fn dot(weights: [Integer], payoffs: [Int]) -> Integer {
   }
 
   sum
+}
+
+spec fn Tableau.at(self, row: Int, column: Int) -> Int {
+  @cells.get(row)?.get(column)?.value() else 0
+}
+
+spec fn Tableau.improves(self, column: Int) -> Bool { @at(@row_labels.size, column) < 0 }
+
+// Whether the row limits the column's variable, and each of the first `count` rows that does so too
+// either allows it more, or allows as much and has no lower label.
+spec fn Tableau.is_first_bound(self, row: Int, column: Int, count: Int) -> Bool {
+  last = @column_labels.size
+
+  @at(row, column) > 0 and every other in 0..count {
+    ours = @at(row, last) * @at(other, column)
+    theirs = @at(other, last) * @at(row, column)
+    @at(other, column) <= 0
+      or ours < theirs
+      or (ours == theirs and (@row_labels.get(row) else 0) <= (@row_labels.get(other) else 0))
+  }
 }
 
 pub spec fn Solution.is_best_play(self, rows: [List<Int>]) -> Bool {
