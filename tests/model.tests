@@ -59,7 +59,11 @@ fn regrets_for(history: [Round]) -> List<i128> {
   List<i128>.filled_by(4, action => regret_for(history, action))
 }
 
-fn settle(edit mixer: Mixer<Int>, choice: Choice<Int>, outcome: Outcome) {
+fn settle<Action: Key + Copy + Owned>(
+  edit mixer: Mixer<Action>,
+  choice: Choice<Action>,
+  outcome: Outcome,
+) {
   match outcome {
     :received(payoff) => mixer.report_payoff(choice, payoff)
     :all_paid(payoffs) => mixer.report_all(choice, payoffs.map(payoff => Int(payoff)))
@@ -67,14 +71,16 @@ fn settle(edit mixer: Mixer<Int>, choice: Choice<Int>, outcome: Outcome) {
   }
 }
 
-test "a mixer agrees with its whole history" (floor: Floor, steps: List<Step>) {
-  var mixer = Mixer<Int>.new([0, 1, 2, 3], floor)
-  var history = List<Round>(), choices = List<Choice<Int>>()
+// The model knows the four actions only by their positions.
+fn compare<Action: Key + Copy + Owned>(actions: [Action], floor: Floor, steps: [Step]) {
+  var mixer = Mixer<Action>.new(actions, floor)
+  var history = List<Round>(), choices = List<Choice<Action>>()
   for step in steps {
     match step {
       :choose(roll, is_open) => {
-        closed = [0, 1, 2, 3].filter(action => not is_open[action])
-        if closed.size == 4 {
+        // The unavailable actions may be listed in any order, and more than once.
+        closed = [2, 0, 3, 1, 0].filter(at => not is_open[at]).map(at => actions[at])
+        if not is_open.has(true) {
           expect mixer.choose(roll, closed) fails :nothing_available
           continue
         }
@@ -83,7 +89,7 @@ test "a mixer agrees with its whole history" (floor: Floor, steps: List<Step>) {
         expect mixer.current_odds(closed).map(share => Int(share)) == odds
         played = [1, 2, 3, 4].count(end => odds[..end].sum() <= roll)
         choices.push(mixer.choose(roll, closed))
-        expect choices.last()?.action == played
+        expect choices.last() == Choice { number: history.size, action: actions[played] }
         history.push(Round { odds, is_open, played })
 
         sums = List<i128>.filled_by(4, action => history.sum(round => round.odds[action]))
@@ -92,6 +98,14 @@ test "a mixer agrees with its whole history" (floor: Floor, steps: List<Step>) {
       :settle(pick, outcome) => {
         if choices.is_empty() { continue }
         at = Int(pick) % choices.size
+        for other in actions.filter(action => action != choices[at].action) {
+          expect settle(
+            edit mixer,
+            Choice { ..choices[at], action: other },
+            outcome,
+          ) fails :not_pending
+        }
+
         if history[at].outcome is none {
           settle(edit mixer, choices[at], outcome)
           history[at].outcome = outcome
@@ -105,4 +119,20 @@ test "a mixer agrees with its whole history" (floor: Floor, steps: List<Step>) {
     expect mixer.pending_count() == history.count(round => round.outcome is none)
     expect mixer.average_odds().sum() == total_shares
   }
+}
+
+test "a mixer agrees with its whole history" (floor: Floor, steps: List<Step>) {
+  // In the second list each action is another's position, and in the third none is a position.
+  lists: List<List<Int>> = [[0, 1, 2, 3], [2, 0, 3, 1], [Int.max_value(), -1, 7, Int.min_value()]]
+  compare(each(lists), floor, steps)
+}
+
+test "a mixer of texts agrees with its whole history" (floor: Floor, steps: List<Step>) {
+  compare<Text>(["sell", "", "buy", "Sell"], floor, steps)
+}
+
+type Order = hold | buy(Text, Int) | sell(Text, Int)
+
+test "a mixer of cases agrees with its whole history" (floor: Floor, steps: List<Step>) {
+  compare<Order>([:sell("tin", 1), :buy("tin", 2), :hold, :buy("tin", 1)], floor, steps)
 }
