@@ -1,9 +1,10 @@
 // This file is only here for its proofs, and the package's users can't import it.
 //
 // A generic function is proved only for the types that it's called with, so this makes every call
-// of a mixer with each common kind of action.
+// of a mixer with each common kind of action. A rule about several calls is a function that makes
+// them.
 
-import ./regret { Choice, Mixer, Problem, Roll, Share }
+import ./regret { Choice, Mixer, Problem, Roll, Share, total_shares }
 
 pub type Hand = rock | paper | scissors
 pub type Order = hold | buy(Lot) | sell(Lot)
@@ -22,6 +23,8 @@ pub data Session<Action: Key + Copy + Owned> {
   changes: List<Change<Action>>,
   unavailable: List<Action>,
   table: List<List<Int>>,
+  roll: Roll,
+  payoff: Int,
 }
 
 pub fn play_with_ints(session: Session<Int>) { play(session) }
@@ -39,6 +42,79 @@ fn play<Action: Key + Copy + Owned>(session: Session<Action>) {
   _ = mixer.pending_count()
   _ = mixer.worst_case(session.table, session.unavailable)
   _ = mixer.exploitability(session.table, session.unavailable)
+
+  _ = pay_late(edit mixer, session.roll, session.unavailable, session.changes, session.payoff)
+  for first in session.changes {
+    for again in session.changes { _ = settles_twice(edit mixer, first, session.changes, again) }
+  }
+}
+
+// Whatever happens in between, a choice that has been reported or abandoned can't be again.
+fn settles_twice<Action: Key + Copy + Owned>(
+  edit mixer: Mixer<Action>,
+  first: Change<Action>,
+  between: [Change<Action>],
+  again: Change<Action>,
+) -> Bool {
+  claim not result
+
+  choice = first.settled() else return false
+  apply(edit mixer, first) catch _ { return false }
+  for change in between {
+    invariant choice.number < mixer.choice_count and mixer.remembered(choice) is none
+
+    apply(edit mixer, change) catch _ { continue }
+  }
+
+  apply(edit mixer, again) catch _ { return false }
+  again.settled() == choice
+}
+
+// Whatever happens in between, a payoff is divided by the share that `current_odds` gave its action
+// just before the choice, and an action that was unavailable then keeps its regret.
+fn pay_late<Action: Key + Copy + Owned>(
+  edit mixer: Mixer<Action>,
+  roll: Roll,
+  unavailable: [Action],
+  between: [Change<Action>],
+  payoff: Int,
+) -> ProofOnly<Bool> fails Problem {
+  claim if succeeds { result }
+
+  shares = mixer.current_odds(unavailable)
+  choice = mixer.choose(roll, unavailable)
+  spec made = mixer.remembered(choice)
+  for change in between {
+    invariant mixer.actions == (old mixer).actions and choice.number < mixer.choice_count
+    invariant identical(mixer.remembered(choice), made)
+
+    if change.settled() != choice {
+      apply(edit mixer, change) catch _ { continue }
+    }
+  }
+
+  before = mixer.regrets()
+  mixer.report_payoff(choice, payoff)
+  after = mixer.regrets()
+  proof_only(
+    every i,
+    action in mixer.actions {
+      gain = after[i].millionths - before[i].millionths
+      received = payoff * total_shares
+      if action == choice.action {
+        shares[i] > 0 and gain == received * total_shares / shares[i] - received
+      } else {
+        gain == if unavailable.has(action) { 0 } else { -received }
+      }
+    },
+  )
+}
+
+fn Change.settled(self) -> Choice<Action>? {
+  match self {
+    :choose(_, _) => none
+    :report_all(choice, _) | :report_payoff(choice, _) | :abandon(choice) => choice
+  }
 }
 
 fn apply<Action: Key + Copy + Owned>(edit mixer: Mixer<Action>, change: Change<Action>)

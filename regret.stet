@@ -37,6 +37,7 @@ pub type Mixer<Action: Key + Copy + Owned> {
   pending: Map<Choice<Action>, Decision>,
 }
   claim 1 <= @actions.size <= total_shares and @floor * @actions.size <= total_shares
+  claim every i, action in @actions { not @actions[..i].has(action) }
   claim @regret.size == @actions.size and @played.size == @actions.size
   claim every sum in @played { 0 <= sum <= @choice_count * total_shares }
   claim every choice, made in @pending {
@@ -298,6 +299,10 @@ spec fn Mixer.allowed(self, unavailable: [Action]) -> [Bool] {
 spec fn Mixer.leaves_a_choice(self, unavailable: [Action]) -> Bool {
   (every action in unavailable { @actions.has(action) })
     and any action in @actions { not unavailable.has(action) }
+}
+
+internal spec fn Mixer.remembered(self, choice: Choice<Action>) -> Decision? {
+  @pending.get(choice)
 }
 
 // Whether what's remembered of every choice but this one is as it was.
