@@ -94,6 +94,8 @@ fn divide(count: Share, weights: [Weight]) -> List<Share> {
 pub fn draw(shares: [Share], roll: Roll) -> Size {
   proved require shares.sum() == total_shares
 
+  claim never panics
+  claim terminates
   claim result < shares.size and shares[result] > 0
   claim shares[..result].sum() <= roll < shares[..result].sum() + shares[result]
 
@@ -106,6 +108,31 @@ pub fn draw(shares: [Share], roll: Roll) -> Size {
   }
 
   at
+}
+
+// Each action is drawn by exactly as many rolls as it has shares.
+pub proof fn draws_are_fair(shares: [Share], at: Size) {
+  require shares.sum() == total_shares and at < shares.size <= total_shares
+
+  claim range_list(0, total_shares).count(roll => draw(shares, roll) == at) == shares[at]
+
+  from = shares[..at].sum()
+  to = from + shares[at]
+  prove every roll in 0..total_shares { (draw(shares, roll) == at) == (from <= roll < to) }
+  count_between(from, to, total_shares)
+  count_same(
+    range_list(0, total_shares),
+    roll => draw(shares, roll) == at,
+    roll => from <= roll < to,
+  )
+}
+
+proof fn count_between(from: Int, to: Int, end: Int) {
+  require 0 <= from <= to and end >= 0
+
+  claim range_list(0, end).count(n => from <= n < to) == min(to, end) - min(from, end)
+
+  if end > 0 { count_between(from, to, end - 1) }
 }
 
 pub type Expected = i128 where -(1 << 104) <= it <= 1 << 104
