@@ -60,7 +60,9 @@ pub fn Mixer.new(actions: [Action], floor: Share) -> Mixer<Action> fails Problem
   }
 
   claim if succeeds {
-    result.pending.is_empty() and every sum in result.played { sum == 0 }
+    result.choice_count == 0
+      and result.pending.is_empty()
+      and every sum in result.played { sum == 0 }
   }
 
   if actions.is_empty() { fail :no_actions }
@@ -204,7 +206,11 @@ pub fn Mixer.abandon(edit self, choice: Choice<Action>) fails Problem {
 }
 
 // How many choices have been neither reported nor abandoned.
-pub fn Mixer.pending_count(self) -> Size { @pending.size }
+pub fn Mixer.pending_count(self) -> Size {
+  claim result == @pending.size
+
+  @pending.size
+}
 
 // The gain that has been missed so far by not playing each action. It's negative for an action that
 // would have done worse.

@@ -109,6 +109,16 @@ test "a choice is settled only once, in whichever way" {
   expect mixer == before and mixer.pending_count() == 1
 }
 
+test "many choices can wait at once, and be reported in the opposite order" {
+  var mixer = Mixer<Hand>.new(Hand.all, floor: 0), choices = List<Choice<Hand>>()
+  for _ in 0..5000 { choices.push(mixer.choose(0, [:scissors])) }
+  expect mixer.pending_count() == 5000 and mixer.choice_count == 5000
+
+  for choice in choices.reversed() { mixer.report_payoff(choice, 1) }
+  expect mixer.pending_count() == 0
+  expect regrets_of(mixer) == ["5000.000000", "-5000.000000", "0.000000"]
+}
+
 test "a huge payoff at the longest odds is refused, and can be abandoned" {
   var mixer = Mixer<Hand>.new(Hand.all, floor: 1)
   mixer.report_all(mixer.choose(0), [0, 0, 1])
