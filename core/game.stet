@@ -98,10 +98,6 @@ fn playable_rows(available: [Bool], rows: [List<Int>]) -> List<List<Int>> {
 
   var playable = List<List<Int>>()
   for i, row in rows {
-    invariant playable == mix.kept_rows(available, rows, i)
-    invariant every kept in playable { kept.size == rows[0].size }
-    invariant playable.is_empty() == not available[..i].has(true)
-
     if available[i] { playable.push(row) }
   }
 

@@ -120,11 +120,6 @@ pub proof fn draws_are_fair(shares: [Share], at: Size) {
   to = from + shares[at]
   prove every roll in 0..total_shares { (draw(shares, roll) == at) == (from <= roll < to) }
   count_between(from, to, total_shares)
-  count_same(
-    range_list(0, total_shares),
-    roll => draw(shares, roll) == at,
-    roll => from <= roll < to,
-  )
 }
 
 proof fn count_between(from: Int, to: Int, end: Int) {

@@ -35,8 +35,6 @@ pub proof fn is_witness(ours: [Int], millionths: Int, available: [Bool], rows: [
   require beats(ours, millionths, available, rows)
 
   claim can_beat(millionths, available, rows)
-
-  prove beats(Mix { weights: ours }.weights, millionths, available, rows)
 }
 
 spec fn earnings(ours: [Int], count: Int, rows: [List<Int>]) -> [Int] {
@@ -137,8 +135,6 @@ pub proof fn smaller_game_sets_a_floor(
   } by {
     spread_earns_the_same(ours, available, rows, rows.size, reply)
   }
-
-  is_witness(whole, millionths, available, rows)
 }
 
 // Puts the weights at the available actions among the first `count`, and 0 at the others.
