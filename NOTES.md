@@ -4,6 +4,7 @@
 - **What is the missed gain measured against when every payoff is reported?** We use the payoff to be expected from the odds of that choice, and not that of the action that happened to be drawn. The two agree on average, and the first has no noise from the draw.
 - **Does an unavailable action's positive regret count as "another has some"?** No, or there might be nobody to give the shares to. If no available action has positive regret, the available ones share evenly.
 - **What does "exploitable" mean with only one player's odds?** The table holds our payoffs, and the rival is taken to do whatever hurts us most. Exploitability is what the best possible odds guarantee, less what the average odds guarantee. The rival's own payoffs play no part.
+- **Is "the average" in rule 7 the one in whole shares, or the exact mean before rounding?** The one in whole shares, which `average_odds` returns and a user can play. The exact mean can be a little more or less exploitable: odds of a third are judged as 333,333 shares, so where a third would lose 1,000,000 a round, the loss is reported as 999,999.
 - **Is the total fixed by the package or by the user?** By the package, at 1,000,000.
 
 ## Rules that must always hold

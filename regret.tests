@@ -202,6 +202,15 @@ test "the best possible odds can't use an unavailable action either" {
   expect "{found.game_value} {found.loss}" == "-0.333333 0.166667"
 }
 
+test "it's the average in whole shares that's judged" {
+  var mixer = Mixer<Text>.new(["lose", "win"], floor: 0)
+  for unavailable in ["win", "lose", "lose"] { _ = mixer.choose(0, [unavailable]) }
+
+  // Before it was rounded, the average would have lost a third of the 3,000,000.
+  expect mixer.average_odds() == [333_333, 666_667]
+  expect "{mixer.exploitability([[0], [3_000_000]]).loss}" == "999999.000000"
+}
+
 test "no odds do better than the game's value" (table: [[Int; 3]; 3], earlier: List<[i32; 3]>) {
   var mixer = Mixer<Hand>.new(Hand.all, floor: 0)
   for payoffs in earlier {
