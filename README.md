@@ -63,15 +63,26 @@ NOTES.md has the finer rules.
 
 - Current and average odds add up to exactly the total. An unavailable action gets no share, and is never chosen.
 - In the current odds, every available action gets the floor, and the rest is in proportion to positive regret, to within one share. An action without positive regret gets only the floor while an available one has some.
-- A choice is drawn from the current odds, by laying the shares end to end and taking the action that the roll lands on.
+- A choice is drawn from the current odds, and each action is drawn by exactly as many rolls as it has shares.
 - A report changes the regrets by an amount that depends only on its payoffs, the chosen action, and the odds and available actions when the choice was made, whatever has happened since.
-- A choice can be reported or abandoned only once, and a refused call changes nothing.
+- A choice can be reported or abandoned only once, whatever calls come in between, and a refused call changes nothing.
 - The average is in proportion to the sum of the odds that the choices were made with, to within one share.
-- The worst case is what the named reply pays against the average odds, and no reply pays less.
+- The worst case is what the named reply pays against the average odds. No reply pays less, and it's the first of any that are as bad.
+- When `exploitability` returns, its `game_value` is the exact value of the game without the unavailable actions, rounded up to a millionth. No odds of the available actions, however fine, are sure of more, and some come within a millionth of it. So the `loss` is never understated or negative, and is overstated by less than a millionth.
+- A call is refused exactly when one of the reasons in core/problem.stet applies.
 - In the package's own code, no index or arithmetic goes out of range, short of 2^56 choices.
 
-The proofs about `Mixer` are checked with Int for its actions.
+**Where the proofs stop:**
 
-**Checked on every call:** the game's solution, from which `game_value` and `loss` come, is checked exactly against best play for both sides, and a wrong one would panic.
+- The proofs about `Mixer` are checked for four types of action: Int, Text, a variant of plain cases, and a variant whose cases hold a record (proved.stet). To have them checked for your own type, put a claim on your function that calls the mixer.
+- The solver isn't proved to find best play. Its answer is **checked on every call**, and a wrong one would panic. What's proved is that the check accepts best play for both sides and nothing else, and that no value is returned without it.
+- The loss is that of the odds that `average_odds` returns, in whole shares, and not of the exact mean before rounding.
+- They assume the claims of Stet's own libraries, including its big integers. That your rolls are uniform and hidden from the rival is up to you.
 
-**Only tested:** that check itself, leaving the unavailable actions out of the game, rounding its value up so that the loss is never understated, and that the solver finishes; that a lone payoff teaches on average what all of them would; that play becomes hard to exploit over a match; and how an `Amount` prints. The mixer is also compared with a model that keeps the whole history.
+**Only tested:**
+
+- That the solver finishes, without a panic. It's tried on generated tables up to 8 by 8, and on tables that would cycle without Bland's rule. Its choice of a pivot after a stall is proved to follow that rule, but noticing the stall is only tested.
+- Which `Problem` a refused call gives, and how an `Amount` prints.
+- That a lone payoff teaches on average what all of them would, and that play becomes hard to exploit over a match.
+
+The tests also compare the mixer with a model that keeps the whole history, with Ints, texts and cases for actions, and compare `exploitability` with brute force on generated tables up to 4 by 4, with every set of unavailable actions.
