@@ -6,7 +6,15 @@ import ./mix
 
 // Best play for both sides, and what it pays us in a round. Each number is a numerator over
 // `whole`.
-pub data Solution { ours: List<Integer>, theirs: List<Integer>, value: Integer, whole: Integer }
+pub data Solution {
+  ours: List<Integer>,
+  theirs: List<Integer>,
+  value: Integer,
+  whole: Integer,
+
+  // How many passes over the table it took, which the tests keep small.
+  pivot_count: Size = 0,
+}
 
 // The linear program is to maximize the sum of the rival's weights, while none of our actions earns
 // more than 1 against them. The last row is the objective, and the last column has the bounds.
@@ -31,14 +39,15 @@ pub fn solve(rows: [List<Int>]) -> Solution {
   lowest = rows.filter_map(row => row.min()).min() else panic("the table has a payoff")
   shift = Integer.from_int(1).sub_int(lowest)
 
-  var tableau = Tableau.new(rows, shift), is_stalled = false
+  var tableau = Tableau.new(rows, shift), is_stalled = false, pivot_count: Size = 0
   while tableau.entering_column(is_stalled) is some(column) {
     row = tableau.leaving_row(column)
     is_stalled = tableau.bound(row).is_zero()
     tableau.pivot(row, column)
+    pivot_count += 1
   }
 
-  tableau.solution(shift)
+  Solution { ..tableau.solution(shift), pivot_count }
 }
 
 fn Tableau.new(rows: [List<Int>], shift: Integer) -> Tableau {

@@ -33,6 +33,41 @@ test "any table is solved" (height: Side, width: Side, seed: u64) {
   expect solve(rows).solves(rows)
 }
 
+type Few = Int where 2 <= it <= 4
+
+// The rival quotes one of 1,000 prices, and pays for its distance from each of our few markets.
+// Unlike in a random table, each action is a little better than its neighbor, so the method can be
+// led through them one by one. Either side may also have an action that pays 0 whatever happens.
+fn quoting_game(market_count: Few, seed: u64) -> List<List<Int>> {
+  var rng = random.new(seed), prices = List.filled_by(1000, price => price)
+  match rng.below(3) {
+    0 => prices.reverse()
+    1 => rng.shuffle(edit prices)
+    else => {}
+  }
+
+  fee = rng.below(200_000)
+  markets = List.filled_by(market_count, _ => rng.below(1000))
+  var rows = markets.map(market => prices.map(price => (price - market).pow(2) - fee))
+  if rng.below(2) == 0 {
+    rows.insert(rng.below(rows.size + 1), List.filled(prices.size, 0))
+  }
+
+  if rng.below(2) == 0 {
+    at = rng.below(3) * prices.size / 2
+    for edit row in rows { row.insert(at, 0) }
+  }
+
+  rows
+}
+
+test "a narrow table takes few pivots, however long it is" (market_count: Few, seed: u64) {
+  rows = quoting_game(market_count, seed)
+  solution = solve(rows)
+  expect solution.solves(rows)
+  expect solution.pivot_count <= 50
+}
+
 // Random tables almost never cycle, so these were found by a search. In each, the column of zeros
 // makes the first pivot a tie among all the rows, so that the pivots after it gain nothing.
 const cycles_on_steepest: List<List<Int>> = [
