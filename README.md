@@ -81,7 +81,7 @@ NOTES.md has the finer rules.
 
 **Only tested:**
 
-- That the solver finishes, without a panic. It's tried on generated tables up to 8 by 8, and on tables that would cycle without Bland's rule. Its choice of a pivot after a stall is proved to follow that rule, but noticing the stall is only tested.
+- That the solver finishes, without a panic. It's tried on generated tables up to 8 by 8, and on tables that would cycle without Bland's rule. Its choice of a pivot after a cycle is proved to follow that rule, but noticing the cycle is only tested.
 - Which `Problem` a refused call gives, and how an `Amount` prints.
 - That a lone payoff teaches on average what all of them would, and that play becomes hard to exploit over a match.
 

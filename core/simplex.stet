@@ -35,19 +35,16 @@ type Tableau {
 pub fn solve(rows: [List<Int>]) -> Solution {
   proved require rows.size > 0 and every row in rows { row.size == rows[0].size > 0 }
 
-  // The program needs positive payoffs. Adding the same amount to all of them only moves the value.
-  lowest = rows.filter_map(row => row.min()).min() else panic("the table has a payoff")
-  shift = Integer.from_int(1).sub_int(lowest)
-
-  var tableau = Tableau.new(rows, shift), is_stalled = false, pivot_count: Size = 0
-  while tableau.entering_column(is_stalled) is some(column) {
-    row = tableau.leaving_row(column)
-    is_stalled = tableau.bound(row).is_zero()
-    tableau.pivot(row, column)
-    pivot_count += 1
-  }
-
+  shift = shift_for(rows)
+  var tableau = Tableau.new(rows, shift)
+  pivot_count = tableau.optimize()
   Solution { ..tableau.solution(shift), pivot_count }
+}
+
+// The program needs positive payoffs. Adding the same amount to all of them only moves the value.
+fn shift_for(rows: [List<Int>]) -> Integer {
+  lowest = rows.filter_map(row => row.min()).min() else panic("the table has a payoff")
+  Integer.from_int(1).sub_int(lowest)
 }
 
 fn Tableau.new(rows: [List<Int>], shift: Integer) -> Tableau {
@@ -79,13 +76,33 @@ fn Tableau.bound(self, row: Size) -> read Integer {
   @cells[row][@column_labels.size]
 }
 
+// Pivots until the objective can't be improved, and returns how many pivots that took.
+fn Tableau.optimize(edit self) -> Size {
+  // The sets of variables that the rows have stood for since the objective last grew.
+  var visited = Set<List<Int>>(), is_cycling = false, pivot_count: Size = 0
+  while @entering_column(is_cycling) is some(column) {
+    row = @leaving_row(column)
+    if @bound(row).is_zero() {
+      if not visited.add(@row_labels.sorted()) { is_cycling = true }
+    } else {
+      visited.clear()
+      is_cycling = false
+    }
+
+    @pivot(row, column)
+    pivot_count += 1
+  }
+
+  pivot_count
+}
+
 // Returns a column that improves the objective, or none at the optimum. The steepest is usually the
-// quickest way, but it can cycle among pivots that gain nothing. So after such a pivot this takes
-// the lowest label, which is Bland's rule, and can't cycle.
-fn Tableau.entering_column(self, is_stalled: Bool) -> Size? {
+// quickest way, but it can cycle among pivots that gain nothing. The lowest label, which is Bland's
+// rule, can't cycle. But it may go through the actions one by one, so it's a last resort.
+fn Tableau.entering_column(self, is_cycling: Bool) -> Size? {
   claim if result is some(column) { column < @column_labels.size and @improves(column) }
   claim (result is none) == every column in 0..@column_labels.size { not @improves(column) }
-  claim if is_stalled and result is some(column) {
+  claim if is_cycling and result is some(column) {
     every other, label in @column_labels { not @improves(other) or @column_labels[column] <= label }
   }
 
@@ -95,7 +112,7 @@ fn Tableau.entering_column(self, is_stalled: Bool) -> Size? {
     if costs[column].sign() >= 0 { continue }
     is_better = match best {
       none => true
-      some(other) if is_stalled => label < @column_labels[other]
+      some(other) if is_cycling => label < @column_labels[other]
       some(other) => costs[column].compare(costs[other]) < 0
     }
 

@@ -82,7 +82,7 @@ test "always taking the steepest column goes round in a circle" {
   var seen = List<Tableau>()
   while not seen.has(tableau) {
     seen.push(tableau)
-    column = tableau.entering_column(is_stalled: false) else panic("the optimum is never reached")
+    column = tableau.entering_column(is_cycling: false) else panic("the optimum is never reached")
     tableau.pivot(tableau.leaving_row(column), column)
   }
 
@@ -107,6 +107,17 @@ test "tables that cycle if either half of Bland's rule is bent are solved" {
 
   rows = each(tables)
   expect solve(rows).solves(rows)
+
+  // `solve` may not need the rule here, so this follows it after every pivot that gains nothing.
+  shift = shift_for(rows)
+  var tableau = Tableau.new(rows, shift), is_stalled = false
+  while tableau.entering_column(is_cycling: is_stalled) is some(column) {
+    row = tableau.leaving_row(column)
+    is_stalled = tableau.bound(row).is_zero()
+    tableau.pivot(row, column)
+  }
+
+  expect tableau.solution(shift).solves(rows)
 }
 
 fn solution_of(ours: [Int], theirs: [Int], value: Int, whole: Int) -> Solution {
