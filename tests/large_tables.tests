@@ -18,3 +18,10 @@ test "the rival may quote any of 30,001 prices, or stay out" {
 
   expect game_value(table) == "0.000000"
 }
+
+// The rival moves the market to the bottom or the top, and we're charged the square of our error.
+test "we may quote any of 30,001 prices" {
+  markets: List<Int> = [0, 30_000]
+  table = List.filled_by(30_001, quote => markets.map(market => -(quote - market).pow(2)))
+  expect game_value(table) == "-225000000.000000"
+}
