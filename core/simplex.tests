@@ -62,10 +62,15 @@ fn quoting_game(market_count: Few, seed: u64) -> List<List<Int>> {
 }
 
 test "a narrow table takes few pivots, however long it is" (market_count: Few, seed: u64) {
-  rows = quoting_game(market_count, seed)
-  solution = solve(rows)
-  expect solution.solves(rows)
-  expect solution.pivot_count <= 50
+  theirs = quoting_game(market_count, seed)
+  ours = List.filled_by(theirs[0].size, price => theirs.map(row => -row[price]))
+
+  // Either side may be the one that quotes.
+  for rows in [theirs, ours] {
+    solution = solve(rows)
+    expect solution.solves(rows)
+    expect solution.pivot_count <= 50
+  }
 }
 
 // Random tables almost never cycle, so these were found by a search. In each, the column of zeros
