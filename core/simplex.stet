@@ -35,6 +35,22 @@ type Tableau {
 pub fn solve(rows: [List<Int>]) -> Solution {
   proved require rows.size > 0 and every row in rows { row.size == rows[0].size > 0 }
 
+  if rows.size <= rows[0].size { return solve_wide(rows) }
+
+  // The method jumps to the best column, but passes through the rows one by one. So a tall table is
+  // solved from the rival's side. A payoff x becomes -1 - x there, since -x may not fit an Int.
+  rival = solve_wide(List.filled_by(rows[0].size, j => rows.map(row => -1 - row[j])))
+  Solution {
+    ..rival,
+    ours: rival.theirs,
+    theirs: rival.ours,
+    value: rival.whole.neg().sub(rival.value),
+  }
+}
+
+fn solve_wide(rows: [List<Int>]) -> Solution {
+  proved require rows.size > 0 and every row in rows { row.size == rows[0].size > 0 }
+
   shift = shift_for(rows)
   var tableau = Tableau.new(rows, shift)
   pivot_count = tableau.optimize()

@@ -12,6 +12,8 @@ expect has_value([[5, 5], [5, 5]], 5, 1)
 expect has_value([[0, -1, 1], [1, 0, -1], [-1, 1, 0]], 0, 1)
 expect has_value([[-2, 3], [3, -4]], 1, 12)
 expect has_value([[Int.max_value(), Int.min_value()], [Int.min_value(), Int.max_value()]], -1, 2)
+expect has_value([[Int.min_value()], [Int.min_value()]], Int.min_value(), 1)
+expect has_value([[Int.min_value()], [Int.max_value()]], Int.max_value(), 1)
 
 test "a game of two actions each has the textbook value" (a: i16, b: i16, c: i16, d: i16) {
   rows: List<List<Int>> = [[a, b], [c, d]]
