@@ -25,3 +25,14 @@ test "we may quote any of 30,001 prices" {
   table = List.filled_by(30_001, quote => markets.map(market => -(quote - market).pow(2)))
   expect game_value(table) == "-225000000.000000"
 }
+
+// The higher bid wins a lot that's worth 600, and the rival wins a tie.
+test "each side may bid up to 599 in an auction" {
+  table = List.filled_by(600, ours => List.filled_by(600, theirs => if ours > theirs {
+    600 - ours
+  } else {
+    0
+  }))
+
+  expect game_value(table) == "0.000000"
+}
