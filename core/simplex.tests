@@ -75,6 +75,43 @@ test "a narrow table takes few pivots, however long it is" (market_count: Few, s
   }
 }
 
+fn shuffled(rows: [List<Int>], edit rng: random.Rng) -> List<List<Int>> {
+  var columns = List.filled_by(rows[0].size, j => j)
+  rng.shuffle(edit columns)
+  var moved = rows.map(row => columns.map(j => row[j]))
+  rng.shuffle(edit moved)
+  moved
+}
+
+// The spread is wide enough that nothing ties, since a tie goes to whichever action is first.
+test "the order of the actions makes no difference to the work" (
+  height: Side,
+  width: Side,
+  seed: u64,
+) {
+  var rng = random.new(seed)
+  rows = List.filled_by(height, _ => List.filled_by(width, _ => rng.between(0, 1 << 61)))
+  expect solve(shuffled(rows, edit rng)).pivot_count == solve(rows).pivot_count
+}
+
+test "a game in which neither side needs to mix takes one pivot" (
+  height: Side,
+  width: Side,
+  seed: u64,
+) {
+  var rng = random.new(seed)
+  spread = each(1, 1000)
+
+  // Our first action is never paid less than 0, and their first never pays more.
+  rows = List.filled_by(height, i => List.filled_by(width, j => {
+    rng.between(if i == 0 { 0 } else { -spread }, if j == 0 { 0 } else { spread })
+  }))
+
+  moved = shuffled(rows, edit rng)
+  expect has_value(moved, 0, 1)
+  expect solve(moved).pivot_count == 1
+}
+
 // Random tables almost never cycle, so these were found by a search. In each, the column of zeros
 // makes the first pivot a tie among all the rows, so that the pivots after it gain nothing.
 const cycles_on_steepest: List<List<Int>> = [
