@@ -53,15 +53,32 @@ fn solve_wide(rows: [List<Int>]) -> Solution {
 
   shift = shift_for(rows)
   var tableau = Tableau.new(rows, shift)
-  pivot_count = tableau.optimize()
+  (row, column) = first_pivot(rows)
+  tableau.pivot(row, column)
+  pivot_count = 1 + tableau.optimize()
   Solution { ..tableau.solution(shift), pivot_count }
+}
+
+// At first every column is as steep as any other, and one taken by its position may be far from
+// best play. So this takes the rival's safest action, and the safest of our best replies to it.
+fn first_pivot(rows: [List<Int>]) -> (Size, Size) {
+  proved require rows.size > 0 and every row in rows { row.size == rows[0].size > 0 }
+
+  claim result.0 < rows.size and result.1 < rows[0].size
+
+  highest = List.filled_by(rows[0].size, j => highest_of(rows.map(row => row[j])))
+  column = highest.find_min_by(payoff => payoff) else panic("the table has a column")
+  reply = rows.find_max_by(row => (row[column], lowest_of(row))) else panic("the table has a row")
+  (reply, column)
 }
 
 // The program needs positive payoffs. Adding the same amount to all of them only moves the value.
 fn shift_for(rows: [List<Int>]) -> Integer {
-  lowest = rows.filter_map(row => row.min()).min() else panic("the table has a payoff")
-  Integer.from_int(1).sub_int(lowest)
+  Integer.from_int(1).sub_int(lowest_of(rows.map(row => lowest_of(row))))
 }
+
+fn lowest_of(payoffs: [Int]) -> Int { payoffs.min() else panic("the table has a payoff") }
+fn highest_of(payoffs: [Int]) -> Int { payoffs.max() else panic("the table has a payoff") }
 
 fn Tableau.new(rows: [List<Int>], shift: Integer) -> Tableau {
   proved require rows.size > 0 and every row in rows { row.size == rows[0].size }

@@ -135,6 +135,12 @@ test "always taking the steepest column goes round in a circle" {
 
 test "a table on which the steepest column cycles is solved" {
   expect has_value(cycles_on_steepest, -5, 7)
+
+  // `solve` may start elsewhere, so this starts where the last test did.
+  shift = Integer.from_int(22)
+  var tableau = Tableau.new(cycles_on_steepest, shift)
+  _ = tableau.optimize()
+  expect tableau.solution(shift).solves(cycles_on_steepest)
 }
 
 test "tables that cycle if either half of Bland's rule is bent are solved" {
