@@ -13,7 +13,7 @@ pub data Solution {
   whole: Integer,
 
   // How many passes over the table it took, which the tests keep small.
-  pivot_count: Size = 0,
+  pivot_count: Int = 0,
 }
 
 // The linear program is to maximize the sum of the rival's weights, while none of our actions earns
@@ -39,7 +39,8 @@ pub fn solve(rows: [List<Int>]) -> Solution {
 
   // The method jumps to the best column, but passes through the rows one by one. So a tall table is
   // solved from the rival's side. A payoff x becomes -1 - x there, since -x may not fit an Int.
-  rival = solve_wide(List.filled_by(rows[0].size, j => rows.map(row => -1 - row[j])))
+  rival =
+    solve_wide(List.filled_by(rows[0].size, j => column_of(rows, j).map(payoff => -1 - payoff)))
   Solution {
     ..rival,
     ours: rival.theirs,
@@ -66,7 +67,7 @@ fn first_pivot(rows: [List<Int>]) -> (Size, Size) {
 
   claim result.0 < rows.size and result.1 < rows[0].size
 
-  highest = List.filled_by(rows[0].size, j => highest_of(rows.map(row => row[j])))
+  highest = List.filled_by(rows[0].size, j => highest_of(column_of(rows, j)))
   column = highest.find_min_by(payoff => payoff) else panic("the table has a column")
   reply = rows.find_max_by(row => (row[column], lowest_of(row))) else panic("the table has a row")
   (reply, column)
@@ -75,6 +76,14 @@ fn first_pivot(rows: [List<Int>]) -> (Size, Size) {
 // The program needs positive payoffs. Adding the same amount to all of them only moves the value.
 fn shift_for(rows: [List<Int>]) -> Integer {
   Integer.from_int(1).sub_int(lowest_of(rows.map(row => lowest_of(row))))
+}
+
+fn column_of(rows: [List<Int>], j: Size) -> List<Int> {
+  proved require every row in rows { j < row.size }
+
+  claim result.size == rows.size
+
+  rows.map(row => row[j])
 }
 
 fn lowest_of(payoffs: [Int]) -> Int { payoffs.min() else panic("the table has a payoff") }
