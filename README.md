@@ -52,10 +52,10 @@ Odds are lists of whole-number shares, in the order of the actions, that add up 
 
 `choose`, both kinds of odds and the last two calls take an optional list of the actions that are unavailable, as in `mixer.choose(roll, unavailable: [:rock])`. Regrets and earnings are `Amount`s, which print, and have `millionths` and `to_float()`. A refused call fails with a `Problem` (core/problem.stet).
 
-- **Payoffs may come late, and in any order.** Keep the `Choice`, and give it back to the mixer that made it, which can't tell it from another mixer's with the same number and action. A pending choice takes memory until it's reported or abandoned.
-- **With `report_payoff`, set a floor,** such as 5% of the total split among the actions, or an action that starts badly may never be tried again. It also learns fastest when the payoffs are centered on 0, so report a win and a loss as 1 and -1, and not 101 and 99. With `report_all`, a floor of 0 is fine.
-- **The average becomes hard to exploit when the rival adapts well,** as another mixer does. Against a rival with a habit, the mixer punishes the habit, and its average is then exploitable too.
-- **Speed.** In bench/main.stet, a round takes about 0.2 µs with 3 actions, and 4 µs with 100. `exploitability` solves the game exactly, which for a random table of payoffs up to 1,000 takes 50 ms at 50 by 50, 3 s at 100 by 100 and 85 s at 200 by 200, and longer with larger payoffs. `worst_case` only reads the table once.
+- **Payoffs may come late, and in any order.** Keep the `Choice`, and give it back to the mixer that made it, which can't tell it from another mixer's with the same number and action. So when you replace a mixer, as after a restart, drop the old one's choices. A pending choice takes memory until it's reported or abandoned.
+- **With `report_payoff`, set a floor,** such as 5% of the total split among the actions, or an action that starts badly may never be tried again. Also center the payoffs on 0: report a win and a loss as 1 and -1, since with 101 and 99 it can favor the worse action for many thousands of rounds. With `report_all`, a floor of 0 is fine.
+- **The average becomes hard to exploit when the rival adapts well,** as another mixer does. Against a rival with a habit, the mixer punishes the habit, and its average is then exploitable too. There's one average over all rounds, so with some actions left out it may stay exploitable as well.
+- **Speed.** In bench/main.stet, a round takes about 0.2 µs with 3 actions, and 4 µs with 100. `exploitability` solves the game exactly, which for a random table of payoffs up to 1,000 takes 50 ms at 50 by 50, 3 s at 100 by 100 and 85 s at 200 by 200, and longer with larger payoffs. It's much quicker if one side has few actions (0.1 s at 30,000 by 2), or if neither needs to mix (0.2 s at 1,000 by 1,000). `worst_case` only reads the table once.
 
 NOTES.md has the finer rules.
 
@@ -70,11 +70,12 @@ NOTES.md has the finer rules.
 - The worst case is what the named reply pays against the average odds. No reply pays less, and it's the first of any that are as bad.
 - When `exploitability` returns, its `game_value` is the exact value of the game without the unavailable actions, rounded up to a millionth. No odds of the available actions, however fine, are sure of more, and some come within a millionth of it. So the `loss` is never understated or negative, and is overstated by less than a millionth.
 - A call is refused exactly when one of the reasons in core/problem.stet applies.
-- In the package's own code, no index or arithmetic goes out of range, short of 2^56 choices.
+- In the package's own code, no index or arithmetic goes out of range, short of 2^56 choices or steps of the solver.
 
 **Where the proofs stop:**
 
-- The proofs about `Mixer` are checked for four types of action: Int, Text, a variant of plain cases, and a variant whose cases hold a record (proved.stet). To have them checked for your own type, put a claim on your function that calls the mixer.
+- The proofs about `Mixer` are checked for four types of action: Int, Text, a variant of plain cases, and a variant whose cases hold a record (proved.stet). For your own type, put a claim on your function that calls the mixer, and the ones that it relies on are checked with it.
+- They're about one mixer and its own choices. A payoff for another mixer's choice may be counted, at the wrong odds.
 - The solver isn't proved to find best play. Its answer is **checked on every call**, and a wrong one would panic. What's proved is that the check accepts best play for both sides and nothing else, and that no value is returned without it.
 - The loss is that of the odds that `average_odds` returns, in whole shares, and not of the exact mean before rounding.
 - They assume the claims of Stet's own libraries, including its big integers. That your rolls are uniform and hidden from the rival is up to you.
@@ -82,7 +83,8 @@ NOTES.md has the finer rules.
 **Only tested:**
 
 - That the solver finishes, without a panic. It's tried on generated tables up to 8 by 8, and on tables that would cycle without Bland's rule. Its choice of a pivot after a cycle is proved to follow that rule, but noticing the cycle is only tested.
+- That the solver is quick on narrow tables and on games that need no mixing, in whatever order the actions are listed.
 - Which `Problem` a refused call gives, and how an `Amount` prints.
-- That a lone payoff teaches on average what all of them would, and that play becomes hard to exploit over a match.
+- That a lone payoff teaches on average what all of them would, if every available action has a share, and that play becomes hard to exploit over a match.
 
 The tests also compare the mixer with a model that keeps the whole history, with Ints, texts and cases for actions, and compare `exploitability` with brute force on generated tables up to 4 by 4, with every set of unavailable actions.
