@@ -5,6 +5,7 @@ A Stet package for repeated decisions against a rival who adapts, where any fixe
 Add it to a program with `stet add DIR games/regret`, where DIR is this folder.
 
 ```stet
+import clock
 import games/regret { Mixer, total_shares }
 import random
 
@@ -16,7 +17,9 @@ const payoffs: List<List<Int>> = [[0, -1, 1], [1, 0, -1], [-1, 1, 0]]
 fn main() {
   // Use a seed that the rival can't guess.
   var rng = random.new(Random.below(Int.max_value()))
-  var mixer = Mixer<Hand>.new(Hand.all, floor: 10_000)  // Each hand gets at least 1%.
+
+  // Each hand gets at least 1%, and each run gets a new id.
+  var mixer = Mixer<Hand>.new(Hand.all, floor: 10_000, id: clock.random_id(Int.max_value()))
 
   var rival = Hand.rock
   for _ in 0..100_000 {
@@ -40,7 +43,7 @@ Odds are lists of whole-number shares, in the order of the actions, that add up 
 
 | Call | What it does |
 |-|-|
-| `Mixer<Action>.new(actions, floor)` | Starts with no regret. Each available action always gets at least `floor` shares. |
+| `Mixer<Action>.new(actions, floor, id)` | Starts with no regret. Each available action always gets at least `floor` shares. The `id` is any Int, and has no effect on the odds. |
 | `choose(roll)` | Draws an action, given a random number from 0 to 999,999. It returns a `Choice`, whose `action` is the one to play. |
 | `report_payoff(choice, payoff)` | Learns from the payoff that was received. |
 | `report_all(choice, payoffs)` | Learns from what every action would have paid, which is much quicker. |

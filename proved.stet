@@ -20,6 +20,7 @@ pub type Change<Action: Key + Copy + Owned> =
 pub data Session<Action: Key + Copy + Owned> {
   actions: List<Action>,
   floor: Share,
+  id: Int,
   changes: List<Change<Action>>,
   unavailable: List<Action>,
   table: List<List<Int>>,
@@ -33,7 +34,7 @@ pub fn play_with_hands(session: Session<Hand>) { play(session) }
 pub fn play_with_orders(session: Session<Order>) { play(session) }
 
 fn play<Action: Key + Copy + Owned>(session: Session<Action>) {
-  var mixer = Mixer<Action>.new(session.actions, session.floor)
+  var mixer = Mixer<Action>.new(session.actions, session.floor, session.id)
   for change in session.changes { apply(edit mixer, change) }
 
   _ = mixer.current_odds(session.unavailable)

@@ -31,6 +31,7 @@ pub data Choice<Action: Key + Copy + Owned> { number: Size, action: Action }
 pub type Mixer<Action: Key + Copy + Owned> {
   pub readonly actions: List<Action>,
   pub readonly floor: Share,
+  pub readonly id: Int,
   regret: List<Score>,  // In millionths of a payoff.
   played: List<Score>,  // The sum of the shares that each choice was made with.
   pub readonly choice_count: Size,
@@ -43,18 +44,25 @@ pub type Mixer<Action: Key + Copy + Owned> {
   claim every choice, made in @pending {
     choice.number < @choice_count and made.shares.size == @actions.size
   }
-  claim every pub method { @actions == old @actions and @floor == old @floor }
+  claim every pub method {
+    @actions == old @actions and @floor == old @floor and @id == old @id
+  }
   claim every pub method except [choose] {
     @played == old @played and @choice_count == old @choice_count
   }
 
 // `floor` is the exploration floor: the shares that each available action gets whatever its regret.
-pub fn Mixer.new(actions: [Action], floor: Share) -> Mixer<Action> fails Problem {
+// `id` has to differ from that of every other mixer whose choices could reach this one, including
+// any from before a restart. It has no effect on the odds.
+pub fn Mixer.new(actions: [Action], floor: Share, id: Int) -> Mixer<Action> fails Problem {
   claim succeeds
     == (1 <= actions.size <= total_shares
       and floor * actions.size <= total_shares
       and Set.of(actions).size == actions.size)
-  claim if succeeds { result.actions == actions and result.floor == floor }
+  claim if succeeds {
+    result.actions == actions and result.floor == floor and result.id == id
+  }
+
   claim if succeeds {
     every regret in result.regret { regret == 0 }
   }
@@ -70,7 +78,7 @@ pub fn Mixer.new(actions: [Action], floor: Share) -> Mixer<Action> fails Problem
   if floor * actions.size > total_shares { fail :floor_too_high }
   if Set.of(actions).size < actions.size { fail :repeated_action }
   zeros = List<Score>.filled(actions.size, 0)
-  Mixer { actions, floor, regret: zeros, played: zeros, choice_count: 0, pending: Map() }
+  Mixer { actions, floor, id, regret: zeros, played: zeros, choice_count: 0, pending: Map() }
 }
 
 // The odds that a choice would be made with now.

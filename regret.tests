@@ -1,22 +1,23 @@
 type Hand = rock | paper | scissors
 
 test "a new mixer shares evenly among the available actions" {
-  mixer = Mixer<Hand>.new(Hand.all, floor: 1000)
+  mixer = Mixer<Hand>.new(Hand.all, floor: 1000, id: 1)
   expect mixer.current_odds() == [333_333, 333_333, 333_334]
   expect mixer.current_odds([:paper]) == [500_000, 0, 500_000]
   expect mixer.current_odds([:scissors, :rock, :rock]) == [0, total_shares, 0]
 }
 
 test "actions that can't be mixed are refused" {
-  expect Mixer<Text>.new([], floor: 0) fails :no_actions
-  expect Mixer<Text>.new(["bid", "ask", "bid"], floor: 0) fails :repeated_action
-  expect Mixer<Int>.new(List.filled_by(total_shares + 1, i => i), floor: 0) fails :too_many_actions
-  expect Mixer<Text>.new(["bid", "ask"], floor: 500_001) fails :floor_too_high
-  expect Mixer<Text>.new(["bid", "ask"], floor: 500_000).current_odds() == [500_000, 500_000]
+  expect Mixer<Text>.new([], floor: 0, id: 1) fails :no_actions
+  expect Mixer<Text>.new(["bid", "ask", "bid"], floor: 0, id: 1) fails :repeated_action
+  too_many = List.filled_by(total_shares + 1, i => i)
+  expect Mixer<Int>.new(too_many, floor: 0, id: 1) fails :too_many_actions
+  expect Mixer<Text>.new(["bid", "ask"], floor: 500_001, id: 1) fails :floor_too_high
+  expect Mixer<Text>.new(["bid", "ask"], floor: 500_000, id: 1).current_odds() == [500_000, 500_000]
 }
 
 test "the unavailable actions have to be known, and to leave one" {
-  mixer = Mixer<Text>.new(["bid", "ask"], floor: 0)
+  mixer = Mixer<Text>.new(["bid", "ask"], floor: 0, id: 1)
   expect mixer.current_odds(["Bid"]) fails :unknown_action
   expect mixer.current_odds(["ask", "bid"]) fails :nothing_available
 }
@@ -24,7 +25,7 @@ test "the unavailable actions have to be known, and to leave one" {
 fn regrets_of(mixer: Mixer<Hand>) -> List<Text> { mixer.regrets().map(regret => "{regret}") }
 
 test "the roll picks among the available actions" {
-  var mixer = Mixer<Hand>.new(Hand.all, floor: 0)
+  var mixer = Mixer<Hand>.new(Hand.all, floor: 0, id: 1)
   expect mixer.choose(333_332).action == :rock
   expect mixer.choose(333_333).action == :paper
   expect mixer.choose(total_shares - 1).action == :scissors
@@ -33,7 +34,7 @@ test "the roll picks among the available actions" {
 }
 
 test "the odds follow the gain that was missed" {
-  var mixer = Mixer<Hand>.new(Hand.all, floor: 0)
+  var mixer = Mixer<Hand>.new(Hand.all, floor: 0, id: 1)
   mixer.report_all(mixer.choose(0), [0, 3, -3])
   expect regrets_of(mixer) == ["0.000003", "3.000003", "-2.999997"]
   mixer.report_all(mixer.choose(0, [:rock]), [99, -3, 1])
@@ -42,7 +43,7 @@ test "the odds follow the gain that was missed" {
 }
 
 test "late payoffs are measured against the odds that they were chosen with" {
-  var mixer = Mixer<Hand>.new(Hand.all, floor: 0)
+  var mixer = Mixer<Hand>.new(Hand.all, floor: 0, id: 1)
   late = mixer.choose(0, [:scissors])
   mixer.report_all(mixer.choose(0, [:scissors]), [2, 0, 0])
   expect mixer.current_odds() == [total_shares, 0, 0]
@@ -51,7 +52,7 @@ test "late payoffs are measured against the odds that they were chosen with" {
 }
 
 test "a refused report can be made again, and an accepted one can't" {
-  var mixer = Mixer<Hand>.new(Hand.all, floor: 0)
+  var mixer = Mixer<Hand>.new(Hand.all, floor: 0, id: 1)
   choice = mixer.choose(0, [:scissors])
   before = copy mixer
   expect mixer.report_all(choice, [1, 2]) fails :wrong_payoff_count
@@ -62,7 +63,7 @@ test "a refused report can be made again, and an accepted one can't" {
 }
 
 test "a regret can grow to the size of an Int, and no further" {
-  var mixer = Mixer<Hand>.new(Hand.all, floor: 0)
+  var mixer = Mixer<Hand>.new(Hand.all, floor: 0, id: 1)
   first = mixer.choose(0, [:scissors])
   second = mixer.choose(0, [:scissors])
   mixer.report_all(first, [Int.max_value(), -Int.max_value(), 0])
@@ -73,7 +74,7 @@ test "a regret can grow to the size of an Int, and no further" {
 }
 
 test "a payoff is divided by the chance that its action had" {
-  var mixer = Mixer<Hand>.new(Hand.all, floor: 100_000)
+  var mixer = Mixer<Hand>.new(Hand.all, floor: 100_000, id: 1)
   mixer.report_payoff(mixer.choose(0, [:scissors]), 6)
   expect regrets_of(mixer) == ["6.000000", "-6.000000", "0.000000"]
   expect mixer.current_odds() == [800_000, 100_000, 100_000]
@@ -82,7 +83,7 @@ test "a payoff is divided by the chance that its action had" {
 }
 
 test "a late payoff is weighted by the odds that it was chosen with" {
-  var mixer = Mixer<Hand>.new(Hand.all, floor: 100_000)
+  var mixer = Mixer<Hand>.new(Hand.all, floor: 100_000, id: 1)
   late = mixer.choose(total_shares - 1, [:scissors])
   mixer.report_payoff(mixer.choose(0, [:scissors]), 6)
 
@@ -93,7 +94,7 @@ test "a late payoff is weighted by the odds that it was chosen with" {
 }
 
 test "a choice is settled only once, in whichever way" {
-  var mixer = Mixer<Hand>.new(Hand.all, floor: 1)
+  var mixer = Mixer<Hand>.new(Hand.all, floor: 1, id: 1)
   choice = mixer.choose(0)
   _ = mixer.choose(0)
   match each(0..3) {
@@ -110,7 +111,7 @@ test "a choice is settled only once, in whichever way" {
 }
 
 test "many choices can wait at once, and be reported in the opposite order" {
-  var mixer = Mixer<Hand>.new(Hand.all, floor: 0), choices = List<Choice<Hand>>()
+  var mixer = Mixer<Hand>.new(Hand.all, floor: 0, id: 1), choices = List<Choice<Hand>>()
   for _ in 0..5000 { choices.push(mixer.choose(0, [:scissors])) }
   expect mixer.pending_count() == 5000 and mixer.choice_count == 5000
 
@@ -120,7 +121,7 @@ test "many choices can wait at once, and be reported in the opposite order" {
 }
 
 test "a huge payoff at the longest odds is refused, and can be abandoned" {
-  var mixer = Mixer<Hand>.new(Hand.all, floor: 1)
+  var mixer = Mixer<Hand>.new(Hand.all, floor: 1, id: 1)
   mixer.report_all(mixer.choose(0), [0, 0, 1])
   choice = mixer.choose(0)
   expect mixer.current_odds()[0] == 1
@@ -130,7 +131,7 @@ test "a huge payoff at the longest odds is refused, and can be abandoned" {
 }
 
 test "the average is of the odds that the choices were made with" {
-  var mixer = Mixer<Hand>.new(Hand.all, floor: 0)
+  var mixer = Mixer<Hand>.new(Hand.all, floor: 0, id: 1)
   expect mixer.average_odds() == [333_333, 333_333, 333_334]
 
   mixer.report_all(mixer.choose(0, [:scissors]), [2, 0, 0])
@@ -143,7 +144,7 @@ test "the average is of the odds that the choices were made with" {
 }
 
 test "an unavailable action gets none of the average" {
-  var mixer = Mixer<Hand>.new(Hand.all, floor: 10)
+  var mixer = Mixer<Hand>.new(Hand.all, floor: 10, id: 1)
   _ = mixer.choose(0, [:paper, :scissors])
   expect mixer.average_odds([:rock]) == [0, 500_000, 500_000]
   _ = mixer.choose(0, [:scissors])
@@ -155,7 +156,7 @@ test "an unavailable action gets none of the average" {
 const hands: List<List<Int>> = [[0, -1, 1], [1, 0, -1], [-1, 1, 0]]
 
 test "the worst case is the rival's best reply to the average" {
-  var mixer = Mixer<Hand>.new(Hand.all, floor: 0)
+  var mixer = Mixer<Hand>.new(Hand.all, floor: 0, id: 1)
   _ = mixer.choose(0, [:scissors])
   expect mixer.worst_case(hands) == WorstCase { reply: 1, payoff: Amount { millionths: -500_000 } }
   expect mixer.worst_case(hands, [:rock])
@@ -164,7 +165,7 @@ test "the worst case is the rival's best reply to the average" {
 }
 
 test "the first of several equally bad replies is named" {
-  mixer = Mixer<Text>.new(["bid", "ask"], floor: 0)
+  mixer = Mixer<Text>.new(["bid", "ask"], floor: 0, id: 1)
   expect mixer.worst_case([[5, 5, 5], [5, 5, 5]]).reply == 0
   expect mixer.worst_case([[0, 9, 2], [2, 9, 0]]).reply == 0
   expect mixer.exploitability([[9, 0, 9, 2, 1], [9, 2, 9, 0, 1]]).worst_case.reply == 1
@@ -176,7 +177,7 @@ test "the first of several equally bad replies is named" {
 }
 
 test "a table has to have a full row for each action" {
-  mixer = Mixer<Hand>.new(Hand.all, floor: 0)
+  mixer = Mixer<Hand>.new(Hand.all, floor: 0, id: 1)
   expect mixer.worst_case([]) fails :wrong_table_shape
   expect mixer.worst_case([[1], [2]]) fails :wrong_table_shape
   expect mixer.worst_case([[], [], []]) fails :wrong_table_shape
@@ -184,7 +185,7 @@ test "a table has to have a full row for each action" {
 }
 
 test "exploitability is measured from the game's value, and rounded up" {
-  mixer = Mixer<Text>.new(["one", "two"], floor: 0)
+  mixer = Mixer<Text>.new(["one", "two"], floor: 0, id: 1)
   found = mixer.exploitability([[-2, 3], [3, -4]])
   expect "{found.game_value} {found.worst_case.payoff} {found.loss}"
     == "0.083334 -0.500000 0.583334"
@@ -193,17 +194,17 @@ test "exploitability is measured from the game's value, and rounded up" {
 }
 
 test "perfect play can't be exploited, even in a losing game" {
-  mixer = Mixer<Text>.new(["heads", "tails"], floor: 0)
+  mixer = Mixer<Text>.new(["heads", "tails"], floor: 0, id: 1)
   expect mixer.exploitability([[-9, -11], [-11, -9]]).loss.millionths == 0
 }
 
 test "the best possible odds can't use an unavailable action either" {
-  found = Mixer<Hand>.new(Hand.all, floor: 0).exploitability(hands, [:scissors])
+  found = Mixer<Hand>.new(Hand.all, floor: 0, id: 1).exploitability(hands, [:scissors])
   expect "{found.game_value} {found.loss}" == "-0.333333 0.166667"
 }
 
 test "it's the average in whole shares that's judged" {
-  var mixer = Mixer<Text>.new(["lose", "win"], floor: 0)
+  var mixer = Mixer<Text>.new(["lose", "win"], floor: 0, id: 1)
   for unavailable in ["win", "lose", "lose"] { _ = mixer.choose(0, [unavailable]) }
 
   // Before it was rounded, the average would have lost a third of the 3,000,000.
@@ -212,7 +213,7 @@ test "it's the average in whole shares that's judged" {
 }
 
 test "no odds do better than the game's value" (table: [[Int; 3]; 3], earlier: List<[i32; 3]>) {
-  var mixer = Mixer<Hand>.new(Hand.all, floor: 0)
+  var mixer = Mixer<Hand>.new(Hand.all, floor: 0, id: 1)
   for payoffs in earlier {
     mixer.report_all(mixer.choose(0), payoffs.map(payoff => Int(payoff)))
   }

@@ -4,7 +4,8 @@ import random
 import regret { Mixer, total_shares }
 
 fn time_rounds(action_count: Size, rounds: Size, unavailable: [Int]) {
-  var rng = random.new(1), mixer = Mixer<Int>.new(List.filled_by(action_count, i => i), floor: 1)
+  var rng = random.new(1)
+  var mixer = Mixer<Int>.new(List.filled_by(action_count, i => i), floor: 1, id: 1)
   payoffs = List.filled_by(action_count, _ => rng.between(-1000, 1000))
   start = Clock.monotonic()
   for round in 0..rounds {
@@ -24,7 +25,7 @@ fn time_rounds(action_count: Size, rounds: Size, unavailable: [Int]) {
 
 fn time_table(side: Size, spread: Int) {
   var rng = random.new(1)
-  mixer = Mixer<Int>.new(List.filled_by(side, i => i), floor: 0)
+  mixer = Mixer<Int>.new(List.filled_by(side, i => i), floor: 0, id: 1)
   table = List.filled_by(side, _ => List.filled_by(side, _ => rng.between(-spread, spread)))
   start = Clock.monotonic()
   loss = mixer.exploitability(table).loss

@@ -17,7 +17,8 @@ fn percentages(odds: [regret.Share]) -> Text {
 
 fn main() {
   var rng = random.new(1)
-  var taker = Mixer<Side>.new(Side.all, floor: 20_000), keeper = Mixer<Side>.new(Side.all, floor: 0)
+  var taker = Mixer<Side>.new(Side.all, floor: 20_000, id: 1)
+  var keeper = Mixer<Side>.new(Side.all, floor: 0, id: 2)
 
   Console.print("  kicks   left middle  right  goals in 100 lost to a keeper who knows these odds")
   for kick in 1..=100_000 {

@@ -4,7 +4,7 @@
 import regret { Mixer }
 
 fn game_value(table: [List<Int>]) -> Text {
-  mixer = Mixer<Int>.new(List.filled_by(table.size, row => row), floor: 0)
+  mixer = Mixer<Int>.new(List.filled_by(table.size, row => row), floor: 0, id: 1)
   "{mixer.exploitability(table).game_value}"
 }
 

@@ -18,7 +18,8 @@ fn report(edit mixer: Mixer<Int>, ours: Choice<Int>, theirs: Choice<Int>, feedba
 // Two mixers play each other, and hear of each round `delay` rounds later.
 fn loss_after_match(feedback: Feedback, floor: regret.Share, delay: Int, seed: Int) -> F64 {
   var rng = random.new(seed), waiting = Deque<(Choice<Int>, Choice<Int>)>()
-  var first = Mixer<Int>.new([0, 1, 2], floor), second = Mixer<Int>.new([0, 1, 2], floor)
+  var first = Mixer<Int>.new([0, 1, 2], floor, id: 1)
+  var second = Mixer<Int>.new([0, 1, 2], floor, id: 2)
   for _ in 0..50_000 {
     waiting.push_back(
       (first.choose(rng.below(total_shares)), second.choose(rng.below(total_shares)))
@@ -45,7 +46,7 @@ test "the average becomes hard to exploit from the received payoffs alone" {
 }
 
 test "a rival's habit is punished, and so is the next one" {
-  var rng = random.new(7), mixer = Mixer<Int>.new([0, 1, 2], floor: 30_000)
+  var rng = random.new(7), mixer = Mixer<Int>.new([0, 1, 2], floor: 30_000, id: 1)
   for (habit, answer, rounds) in [(0, 1, 1000), (1, 2, 10_000)] {
     for _ in 0..rounds {
       choice = mixer.choose(rng.below(total_shares))
@@ -59,7 +60,7 @@ test "a rival's habit is punished, and so is the next one" {
 // This is regret matching's guarantee: no regret passes the payoffs' spread, 3, times the square
 // root of actions times rounds.
 test "a rival who always sees the odds and plays the best reply causes little regret" {
-  var mixer = Mixer<Int>.new([0, 1, 2], floor: 0)
+  var mixer = Mixer<Int>.new([0, 1, 2], floor: 0, id: 1)
   for round in 1..=10_000 {
     odds = mixer.current_odds()
     earnings = [0, 1, 2].map(reply => [0, 1, 2].sum(action => odds[action] * hands[action][reply]))

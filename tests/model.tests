@@ -71,9 +71,9 @@ fn settle<Action: Key + Copy + Owned>(
   }
 }
 
-// The model knows the four actions only by their positions.
-fn compare<Action: Key + Copy + Owned>(actions: [Action], floor: Floor, steps: [Step]) {
-  var mixer = Mixer<Action>.new(actions, floor)
+// The model knows the four actions only by their positions, and its odds don't depend on the id.
+fn compare<Action: Key + Copy + Owned>(actions: [Action], floor: Floor, id: Int, steps: [Step]) {
+  var mixer = Mixer<Action>.new(actions, floor, id)
   var history = List<Round>(), choices = List<Choice<Action>>()
   for step in steps {
     match step {
@@ -117,22 +117,22 @@ fn compare<Action: Key + Copy + Owned>(actions: [Action], floor: Floor, steps: [
 
     expect mixer.regrets().map(regret => regret.millionths) == regrets_for(history)
     expect mixer.pending_count() == history.count(round => round.outcome is none)
-    expect mixer.average_odds().sum() == total_shares
+    expect mixer.id == id and mixer.average_odds().sum() == total_shares
   }
 }
 
-test "a mixer agrees with its whole history" (floor: Floor, steps: List<Step>) {
+test "a mixer agrees with its whole history" (floor: Floor, id: Int, steps: List<Step>) {
   // In the second list each action is another's position, and in the third none is a position.
   lists: List<List<Int>> = [[0, 1, 2, 3], [2, 0, 3, 1], [Int.max_value(), -1, 7, Int.min_value()]]
-  compare(each(lists), floor, steps)
+  compare(each(lists), floor, id, steps)
 }
 
-test "a mixer of texts agrees with its whole history" (floor: Floor, steps: List<Step>) {
-  compare<Text>(["sell", "", "buy", "Sell"], floor, steps)
+test "a mixer of texts agrees with its whole history" (floor: Floor, id: Int, steps: List<Step>) {
+  compare<Text>(["sell", "", "buy", "Sell"], floor, id, steps)
 }
 
 type Order = hold | buy(Text, Int) | sell(Text, Int)
 
-test "a mixer of cases agrees with its whole history" (floor: Floor, steps: List<Step>) {
-  compare<Order>([:sell("tin", 1), :buy("tin", 2), :hold, :buy("tin", 1)], floor, steps)
+test "a mixer of cases agrees with its whole history" (floor: Floor, id: Int, steps: List<Step>) {
+  compare<Order>([:sell("tin", 1), :buy("tin", 2), :hold, :buy("tin", 1)], floor, id, steps)
 }
