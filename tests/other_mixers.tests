@@ -1,0 +1,29 @@
+// Gives one mixer's choices to another, as can happen after a restart.
+
+import regret { Choice, Mixer }
+
+type Action = a | b
+
+fn regrets_of(mixer: Mixer<Action>) -> List<Text> { mixer.regrets().map(regret => "{regret}") }
+
+test "a choice made at 99% isn't taken for another mixer's, made at 1%" {
+  var first = Mixer<Action>.new(Action.all, floor: 10_000, id: 1)
+  first.report_all(first.choose(0), [1, 0])
+  stray = first.choose(0)
+  expect stray.action == :a and first.current_odds() == [990_000, 10_000]
+
+  var second = Mixer<Action>.new(Action.all, floor: 10_000, id: 2)
+  second.report_all(second.choose(0), [0, 1])
+  own = second.choose(0)
+  expect own.action == :a and second.current_odds() == [10_000, 990_000]
+
+  expect second.report_payoff(stray, 1) fails _
+  expect second.report_all(stray, [1, 0]) fails _
+  expect second.report_all(stray, [1]) fails _
+  expect second.abandon(stray) fails _
+  expect regrets_of(second) == ["-0.500000", "0.500000"] and second.pending_count() == 1
+
+  second.report_all(own, [0, 1])
+  expect regrets_of(second) == ["-1.490000", "0.510000"]
+  expect first.report_payoff(stray, 1) succeeds
+}
