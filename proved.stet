@@ -21,6 +21,7 @@ pub data Session<Action: Key + Copy + Owned> {
   actions: List<Action>,
   floor: Share,
   id: Int,
+  other_id: Int,
   changes: List<Change<Action>>,
   unavailable: List<Action>,
   table: List<List<Int>>,
@@ -48,6 +49,26 @@ fn play<Action: Key + Copy + Owned>(session: Session<Action>) {
   for first in session.changes {
     for again in session.changes { _ = settles_twice(edit mixer, first, session.changes, again) }
   }
+
+  var other = Mixer<Action>.new(session.actions, session.floor, session.other_id)
+  for change in session.changes {
+    _ = settles_a_stray(edit mixer, edit other, session.roll, session.unavailable, change)
+  }
+}
+
+// Whatever state a mixer is in, it never counts or abandons a choice made under another id.
+fn settles_a_stray<Action: Key + Copy + Owned>(
+  edit maker: Mixer<Action>,
+  edit other: Mixer<Action>,
+  roll: Roll,
+  unavailable: [Action],
+  change: Change<Action>,
+) -> Bool {
+  claim not result
+
+  choice = maker.choose(roll, unavailable) catch _ { return false }
+  apply(edit other, change) catch _ { return false }
+  other.id != maker.id and change.settled() == choice
 }
 
 // Whatever happens in between, a choice that has been reported or abandoned can't be again.

@@ -1,6 +1,6 @@
 // Gives one mixer's choices to another, as can happen after a restart.
 
-import regret { Choice, Mixer }
+import regret { Choice, Mixer, Roll }
 
 type Action = a | b
 
@@ -26,4 +26,34 @@ test "a choice made at 99% isn't taken for another mixer's, made at 1%" {
   second.report_all(own, [0, 1])
   expect regrets_of(second) == ["-1.490000", "0.510000"]
   expect first.report_payoff(stray, 1) succeeds
+}
+
+type Outcome = received(Int) | all_paid(List<Int>) | abandoned
+
+fn settle(edit mixer: Mixer<Action>, choice: Choice<Action>, outcome: Outcome) {
+  match outcome {
+    :received(payoff) => mixer.report_payoff(choice, payoff)
+    :all_paid(payoffs) => mixer.report_all(choice, payoffs)
+    :abandoned => mixer.abandon(choice)
+  }
+}
+
+// Both mixers get the same rolls, so their choices often have the same number and action.
+test "mixers refuse all of each other's choices" (ids: [Int; 2], rounds: List<(Roll, Outcome)>) {
+  if ids[0] == ids[1] { return }
+  var mixers = ids.map(id => Mixer<Action>.new(Action.all, floor: 10_000, id))
+  var choices = List<(Int, Choice<Action>)>()
+  for (roll, outcome) in rounds {
+    for maker in 0..2 { choices.push((maker, mixers[maker].choose(roll))) }
+
+    before = copy mixers
+    for (maker, choice) in choices {
+      expect settle(edit mixers[1 - maker], choice, outcome) fails _
+    }
+
+    expect mixers == before
+
+    // The first mixer moves on, while the second's choices stay pending.
+    mixers[0].report_all(choices[choices.size - 2].1, [roll % 3, 1])
+  }
 }
