@@ -1,7 +1,6 @@
 # Notes
 
 ## Open questions about the spec
-- **Should a mixer refuse a choice that another mixer made?** It can't always tell today. A mixer can't be saved, so after a restart the new one numbers its choices from 0 again, and takes a late payoff for the old one as that of its own pending choice with the same number and action. A payoff chosen at 99% was weighted as if at 1%, which reversed the odds, and the real payoff was then refused. The cure is an id for each mixer, which the caller would have to give to `new`, and to keep with each `Choice`.
 - **Should `report_payoff` be refused when the floor is 0?** It's accepted, and an action can then be shut out for good. Given wins of 1 and losses of 0, the mixer favored an action that wins 30% of the time over one that wins 70% in 29 of 100 runs. Refusing would also stop a caller who mostly uses `report_all`, and sometimes has only one payoff.
 - **Should a lone payoff be measured from a baseline?** It's measured from 0, and the caller has to center the payoffs. With those two actions, a floor of 2.5% each and 20,000 rounds, payoffs of 101 and 99 favored the worse one in 34 of 100 runs, and 1 and -1 in none. The mixer could subtract the running mean, but then a report's effect would depend on earlier ones.
 - **Should negative regret stop at a limit?** It doesn't, so an action that's always worse at last reaches the end of an Int's range, and every report that would lower it is refused from then on. That takes 9 million rounds if it's worse by 10^12 a round, and 9 if by 10^18. Stopping at the limit would keep the mixer learning, but the regret would no longer be exact.
@@ -20,6 +19,7 @@
 5. A payoff never counts twice, and a call that's refused changes nothing.
 6. The average odds are the average of the odds that the choices were really made with.
 7. The average is never reported as less exploitable than it is.
+8. A mixer never counts or abandons a choice that was made under another id.
 
 ## Other rules
 - A share is rounded up or down by less than one, carrying the remainder along the list of actions. So two actions with the same regret can differ by one share, and three even actions get 333,333, 333,333 and 333,334.

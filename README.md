@@ -44,7 +44,7 @@ Odds are lists of whole-number shares, in the order of the actions, that add up 
 | Call | What it does |
 |-|-|
 | `Mixer<Action>.new(actions, floor, id)` | Starts with no regret. Each available action always gets at least `floor` shares. The `id` is any Int, and has no effect on the odds. |
-| `choose(roll)` | Draws an action, given a random number from 0 to 999,999. It returns a `Choice`, whose `action` is the one to play. |
+| `choose(roll)` | Draws an action, given a random number from 0 to 999,999. It returns a `Choice`, whose `action` is the one to play, and whose `mixer_id` is the mixer's `id`. |
 | `report_payoff(choice, payoff)` | Learns from the payoff that was received. |
 | `report_all(choice, payoffs)` | Learns from what every action would have paid, which is much quicker. |
 | `abandon(choice)` | Stops waiting for a payoff. |
@@ -55,7 +55,8 @@ Odds are lists of whole-number shares, in the order of the actions, that add up 
 
 `choose`, both kinds of odds and the last two calls take an optional list of the actions that are unavailable, as in `mixer.choose(roll, unavailable: [:rock])`. Regrets and earnings are `Amount`s, which print, and have `millionths` and `to_float()`. A refused call fails with a `Problem` (core/problem.stet).
 
-- **Payoffs may come late, and in any order.** Keep the `Choice`, and give it back to the mixer that made it, which can't tell it from another mixer's with the same number and action. So when you replace a mixer, as after a restart, drop the old one's choices. A pending choice takes memory until it's reported or abandoned.
+- **Payoffs may come late, and in any order.** Keep the `Choice`, and give it back to the mixer that made it. A pending choice takes memory until it's reported or abandoned.
+- **Give each mixer an id of its own, and a new one after a restart.** Reporting or abandoning a choice with another id is refused with `:another_mixer`, before any other reason. But two mixers with the same id can't be told apart, so one may count the other's payoff, at the wrong odds. That includes a copy of a mixer. Draw the id at random, as above, or take it from a counter that's saved before it's used. A constant or a number from a fixed seed comes back after a restart, so it only suits a mixer whose choices never outlive it.
 - **With `report_payoff`, set a floor,** such as 5% of the total split among the actions, or an action that starts badly may never be tried again. Also center the payoffs on 0: report a win and a loss as 1 and -1, since with 101 and 99 it can favor the worse action for many thousands of rounds. With `report_all`, a floor of 0 is fine.
 - **The average becomes hard to exploit when the rival adapts well,** as another mixer does. Against a rival with a habit, the mixer punishes the habit, and its average is then exploitable too. There's one average over all rounds, so with some actions left out it may stay exploitable as well.
 - **Speed.** In bench/main.stet, a round takes about 0.2 µs with 3 actions, and 4 µs with 100. `exploitability` solves the game exactly, which for a random table of payoffs up to 1,000 takes 50 ms at 50 by 50, 3 s at 100 by 100 and 85 s at 200 by 200, and longer with larger payoffs. It's much quicker if one side has few actions (0.1 s at 30,000 by 2), or if neither needs to mix (0.2 s at 1,000 by 1,000). `worst_case` only reads the table once.
@@ -69,6 +70,7 @@ NOTES.md has the finer rules.
 - A choice is drawn from the current odds, and each action is drawn by exactly as many rolls as it has shares.
 - A report changes the regrets by an amount that depends only on its payoffs, the chosen action, and the odds and available actions when the choice was made, whatever has happened since.
 - A choice can be reported or abandoned only once, whatever calls come in between, and a refused call changes nothing.
+- A choice carries its mixer's id. A mixer with another id never counts or abandons it, and always refuses it as `:another_mixer`.
 - The average is in proportion to the sum of the odds that the choices were made with, to within one share.
 - The worst case is what the named reply pays against the average odds. No reply pays less, and it's the first of any that are as bad.
 - When `exploitability` returns, its `game_value` is the exact value of the game without the unavailable actions, rounded up to a millionth. No odds of the available actions, however fine, are sure of more, and some come within a millionth of it. So the `loss` is never understated or negative, and is overstated by less than a millionth.
@@ -78,7 +80,7 @@ NOTES.md has the finer rules.
 **Where the proofs stop:**
 
 - The proofs about `Mixer` are checked for four types of action: Int, Text, a variant of plain cases, and a variant whose cases hold a record (proved.stet). For your own type, put a claim on your function that calls the mixer, and the ones that it relies on are checked with it.
-- They're about one mixer and its own choices. A payoff for another mixer's choice may be counted, at the wrong odds.
+- That your mixers have different ids is up to you.
 - The solver isn't proved to find best play. Its answer is **checked on every call**, and a wrong one would panic. What's proved is that the check accepts best play for both sides and nothing else, and that no value is returned without it.
 - The loss is that of the odds that `average_odds` returns, in whole shares, and not of the exact mean before rounding.
 - They assume the claims of Stet's own libraries, including its big integers. That your rolls are uniform and hidden from the rival is up to you.
@@ -87,7 +89,8 @@ NOTES.md has the finer rules.
 
 - That the solver finishes, without a panic. It's tried on generated tables up to 8 by 8, and on tables that would cycle without Bland's rule. Its choice of a pivot after a cycle is proved to follow that rule, but noticing the cycle is only tested.
 - That the solver is quick on narrow tables and on games that need no mixing, in whatever order the actions are listed.
-- Which `Problem` a refused call gives, and how an `Amount` prints.
+- Which `Problem` any other refused call gives, and how an `Amount` prints.
+- That the id has no effect on the odds.
 - That a lone payoff teaches on average what all of them would, if every available action has a share, and that play becomes hard to exploit over a match.
 
 The tests also compare the mixer with a model that keeps the whole history, with Ints, texts and cases for actions, and compare `exploitability` with brute force on generated tables up to 4 by 4, with every set of unavailable actions.

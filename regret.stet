@@ -24,7 +24,7 @@ pub type Problem = problem.Problem
 
 // The action to play. Hand it back to the mixer that made it when its payoff is known. Each mixer
 // numbers its choices from 0.
-pub data Choice<Action: Key + Copy + Owned> { number: Size, action: Action }
+pub data Choice<Action: Key + Copy + Owned> { mixer_id: Int, number: Size, action: Action }
 
 // One player in one repeated decision. Every list that it takes or returns with an item for each
 // action is in the order of `actions`.
@@ -42,7 +42,7 @@ pub type Mixer<Action: Key + Copy + Owned> {
   claim @regret.size == @actions.size and @played.size == @actions.size
   claim every sum in @played { 0 <= sum <= @choice_count * total_shares }
   claim every choice, made in @pending {
-    choice.number < @choice_count and made.shares.size == @actions.size
+    choice.mixer_id == @id and choice.number < @choice_count and made.shares.size == @actions.size
   }
   claim every pub method {
     @actions == old @actions and @floor == old @floor and @id == old @id
@@ -140,7 +140,9 @@ pub fn Mixer.choose(edit self, roll: Roll, unavailable: [Action] = []) -> Choice
   }
 
   claim if succeeds {
-    result.number == old @choice_count and @choice_count == result.number + 1
+    result.mixer_id == @id
+      and result.number == old @choice_count
+      and @choice_count == result.number + 1
   }
 
   claim if succeeds {
@@ -155,7 +157,7 @@ pub fn Mixer.choose(edit self, roll: Roll, unavailable: [Action] = []) -> Choice
 
   available = @availability(unavailable)
   made = Decision.new(odds.from_scores(@regret, available, @floor), available, roll)
-  choice = Choice { number: @choice_count, action: @actions[made.chosen] }
+  choice = Choice { mixer_id: @id, number: @choice_count, action: @actions[made.chosen] }
   @choice_count += 1
   for i, share in made.shares { @played[i] += share }
   @pending[choice] = made
@@ -165,6 +167,7 @@ pub fn Mixer.choose(edit self, roll: Roll, unavailable: [Action] = []) -> Choice
 // Reports what every action would have paid. The payoff of one that was unavailable is ignored.
 pub fn Mixer.report_all(edit self, choice: Choice<Action>, payoffs: [Int]) fails Problem {
   claim if fails { identical(self, old self) }
+  claim if choice.mixer_id != @id { fails :another_mixer }
   claim succeeds
     == ((old @pending).get(choice) is some(made)
       and payoffs.size == @actions.size
@@ -179,6 +182,7 @@ pub fn Mixer.report_all(edit self, choice: Choice<Action>, payoffs: [Int]) fails
 
   claim if succeeds { not @pending.has(choice) and @keeps_others(old self, choice) }
 
+  @check_own(choice)
   made = @pending.get(choice) else fail :not_pending
   if payoffs.size != @actions.size { fail :wrong_payoff_count }
   @settle(choice, made.gains_from_all(payoffs))
@@ -188,6 +192,7 @@ pub fn Mixer.report_all(edit self, choice: Choice<Action>, payoffs: [Int]) fails
 // about an action that's never tried.
 pub fn Mixer.report_payoff(edit self, choice: Choice<Action>, payoff: Int) fails Problem {
   claim if fails { identical(self, old self) }
+  claim if choice.mixer_id != @id { fails :another_mixer }
   claim succeeds
     == ((old @pending).get(choice) is some(made) and every i, before in old @regret {
       (before + made.estimated_gain(payoff, i)).abs() <= odds.max_score
@@ -200,16 +205,19 @@ pub fn Mixer.report_payoff(edit self, choice: Choice<Action>, payoff: Int) fails
 
   claim if succeeds { not @pending.has(choice) and @keeps_others(old self, choice) }
 
+  @check_own(choice)
   made = @pending.get(choice) else fail :not_pending
   @settle(choice, made.gains_from_one(payoff))
 }
 
 // Stops waiting for a payoff that will never come, and frees what was kept for it.
 pub fn Mixer.abandon(edit self, choice: Choice<Action>) fails Problem {
+  claim if choice.mixer_id != @id { fails :another_mixer }
   claim succeeds == (old @pending).has(choice)
   claim if fails { identical(self, old self) }
   claim not @pending.has(choice) and @keeps_others(old self, choice) and @regret == old @regret
 
+  @check_own(choice)
   if @pending.swap_remove(choice) is none { fail :not_pending }
 }
 
@@ -278,6 +286,10 @@ fn Mixer.fits(self, payoffs: [List<Int>]) -> Bool {
       and every row in payoffs { row.size == payoffs[0].size })
 
   payoffs.size == @actions.size and game.is_table(payoffs)
+}
+
+fn Mixer.check_own(self, choice: Choice<Action>) fails Problem {
+  if choice.mixer_id != @id { fail :another_mixer }
 }
 
 fn Mixer.settle(edit self, choice: Choice<Action>, gains: [Gain]) fails Problem {

@@ -9,6 +9,7 @@ pub type Problem =
   | floor_too_high
   | unknown_action
   | nothing_available
+  | another_mixer
   | not_pending
   | wrong_payoff_count
   | regret_too_large
@@ -23,6 +24,7 @@ pub Problem is Shown {
       :floor_too_high => "the actions' floors add up to more than the {total_shares} shares"
       :unknown_action => "an unavailable action isn't one of the mixer's actions"
       :nothing_available => "every action is unavailable"
+      :another_mixer => "this choice was made by a mixer with another id"
       :not_pending => "the mixer isn't waiting for this choice's payoff"
       :wrong_payoff_count => "there has to be one payoff for each action"
       :regret_too_large => "this payoff would take a regret beyond the range of an Int"

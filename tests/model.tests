@@ -89,7 +89,8 @@ fn compare<Action: Key + Copy + Owned>(actions: [Action], floor: Floor, id: Int,
         expect mixer.current_odds(closed).map(share => Int(share)) == odds
         played = [1, 2, 3, 4].count(end => odds[..end].sum() <= roll)
         choices.push(mixer.choose(roll, closed))
-        expect choices.last() == Choice { number: history.size, action: actions[played] }
+        expect choices.last()
+          == Choice { mixer_id: id, number: history.size, action: actions[played] }
         history.push(Round { odds, is_open, played })
 
         sums = List<i128>.filled_by(4, action => history.sum(round => round.odds[action]))

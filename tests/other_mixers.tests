@@ -17,10 +17,11 @@ test "a choice made at 99% isn't taken for another mixer's, made at 1%" {
   own = second.choose(0)
   expect own.action == :a and second.current_odds() == [10_000, 990_000]
 
-  expect second.report_payoff(stray, 1) fails _
-  expect second.report_all(stray, [1, 0]) fails _
-  expect second.report_all(stray, [1]) fails _
-  expect second.abandon(stray) fails _
+  expect (first.id, stray.mixer_id, second.id, own.mixer_id) == (1, 1, 2, 2)
+  expect second.report_payoff(stray, 1) fails :another_mixer
+  expect second.report_all(stray, [1, 0]) fails :another_mixer
+  expect second.report_all(stray, [1]) fails :another_mixer
+  expect second.abandon(stray) fails :another_mixer
   expect regrets_of(second) == ["-0.500000", "0.500000"] and second.pending_count() == 1
 
   second.report_all(own, [0, 1])
@@ -48,7 +49,7 @@ test "mixers refuse all of each other's choices" (ids: [Int; 2], rounds: List<(R
 
     before = copy mixers
     for (maker, choice) in choices {
-      expect settle(edit mixers[1 - maker], choice, outcome) fails _
+      expect settle(edit mixers[1 - maker], choice, outcome) fails :another_mixer
     }
 
     expect mixers == before
@@ -56,4 +57,10 @@ test "mixers refuse all of each other's choices" (ids: [Int; 2], rounds: List<(R
     // The first mixer moves on, while the second's choices stay pending.
     mixers[0].report_all(choices[choices.size - 2].1, [roll % 3, 1])
   }
+}
+
+test "mixers with the same id can't be told apart" {
+  var first = Mixer<Action>.new(Action.all, floor: 10_000, id: 7)
+  var second = Mixer<Action>.new(Action.all, floor: 10_000, id: 7)
+  expect first.choose(0) == second.choose(0)
 }
