@@ -69,3 +69,24 @@ test "a rival who always sees the odds and plays the best reply causes little re
     expect mixer.regrets().all(regret => regret.to_float() <= 3.0 * F64(3 * round).sqrt())
   }
 }
+
+// The first action wins 30% of the time and the second 70%. A win pays 101 and a loss 99, and each
+// payoff comes `delay` rounds late.
+fn average_after_bets(delay: Int, seed: Int) -> List<regret.Share> {
+  var rng = random.new(seed), waiting = Deque<(Choice<Int>, Int)>()
+  var mixer = Mixer<Int>.new([0, 1], floor: 25_000, id: 1)
+  for _ in 0..20_000 {
+    choice = mixer.choose(rng.below(total_shares))
+    is_win = rng.below(100) < [30, 70][choice.action]
+    waiting.push_back((choice, if is_win { 101 } else { 99 }))
+    if waiting.size > delay and waiting.pop_front() is some((earlier, payoff)) {
+      mixer.report_payoff(earlier, payoff)
+    }
+  }
+
+  mixer.average_odds()
+}
+
+test "the better action is favored when lone payoffs are far from zero" {
+  expect average_after_bets(delay: each(0, 50), seed: each(1..=20))[1] > 900_000
+}
