@@ -2,7 +2,6 @@
 
 ## Open questions about the spec
 - **Should `report_payoff` be refused when the floor is 0?** It's accepted, and an action can then be shut out for good. Given wins of 1 and losses of 0, the mixer favored an action that wins 30% of the time over one that wins 70% in 29 of 100 runs. Refusing would also stop a caller who mostly uses `report_all`, and sometimes has only one payoff.
-- **Should a lone payoff be measured from a baseline?** It's measured from 0, and the caller has to center the payoffs. With those two actions, a floor of 2.5% each and 20,000 rounds, payoffs of 101 and 99 favored the worse one in 34 of 100 runs, and 1 and -1 in none. The mixer could subtract the running mean, but then a report's effect would depend on earlier ones.
 - **Should negative regret stop at a limit?** It doesn't, so an action that's always worse at last reaches the end of an Int's range, and every report that would lower it is refused from then on. That takes 9 million rounds if it's worse by 10^12 a round, and 9 if by 10^18. Stopping at the limit would keep the mixer learning, but the regret would no longer be exact.
 - **Should each set of available actions have an average of its own?** There's one average over all rounds, scaled up to the available actions, and it needn't be good play in the smaller game. When two mixers played a rock, paper, scissors with scissors unavailable in every other round, the average without scissors still lost 0.35 a round after a million. A caller can keep a mixer for each set.
 - **What is the missed gain measured against when every payoff is reported?** We use the payoff to be expected from the odds of that choice, and not that of the action that happened to be drawn. The two agree on average, and the first has no noise from the draw.
@@ -20,13 +19,16 @@
 6. The average odds are the average of the odds that the choices were really made with.
 7. The average is never reported as less exploitable than it is.
 8. A mixer never counts or abandons a choice that was made under another id.
+9. Adding the same amount to every payoff, in all of a mixer's reports, changes no regret, no odds and no choice.
 
 ## Other rules
 - A share is rounded up or down by less than one, carrying the remainder along the list of actions. So two actions with the same regret can differ by one share, and three even actions get 333,333, 333,333 and 333,334.
-- Payoffs are whole numbers, and any Int will do. Regret is kept in millionths of a payoff. A report that would take a regret beyond the range of an Int, either way, is refused, and its choice stays pending.
+- Payoffs are whole numbers, and any Int will do. Regret is kept in millionths of a payoff. A report that would take a regret beyond the range of an Int, either way, is refused, and its choice stays pending. None is refused because the payoffs add up to too much.
 - A round in which an action was unavailable leaves that action's regret as it was.
 - Negative regret is kept, and has to be worked off before the action is favored again.
-- A lone payoff is divided by its action's chance, rounded toward 0 at the millionth, and the other available actions are taken to have paid 0.
+- A lone payoff, one that's reported without the others, is measured from a baseline. The payoff less the baseline is divided by its action's chance, rounded toward 0 at the millionth, and the other available actions are taken to have paid the baseline.
+- A choice's baseline is fixed when the choice is made. It's the mean of the lone payoffs that the mixer had accepted by then, rounded toward minus infinity at the millionth. Full reports, abandoned choices and refused calls add nothing to the mean.
+- If the mixer had accepted none by then, the baseline is the first lone payoff that it ever accepts. That first one changes no regret, though it settles its choice and joins the mean.
 - A pending choice never expires, and reports may come in any order.
 - A choice joins the average when it's made, whether or not its payoff ever comes. The average includes the exploration that was played, but has no floor of its own. If none of the available actions has ever had a share, as before the first choice, it's even among them.
 - If several of the rival's replies are equally bad for us, the first is named.

@@ -45,7 +45,7 @@ Odds are lists of whole-number shares, in the order of the actions, that add up 
 |-|-|
 | `Mixer<Action>.new(actions, floor, id)` | Starts with no regret. Each available action always gets at least `floor` shares. The `id` is any Int, and has no effect on the odds. |
 | `choose(roll)` | Draws an action, given a random number from 0 to 999,999. It returns a `Choice`, whose `action` is the one to play, and whose `mixer_id` is the mixer's `id`. |
-| `report_payoff(choice, payoff)` | Learns from the payoff that was received. |
+| `report_payoff(choice, payoff)` | Learns from the payoff that was received. This *lone* payoff is measured from a *baseline*, the mean of the lone payoffs accepted before the choice was made. The first one only sets the baseline. |
 | `report_all(choice, payoffs)` | Learns from what every action would have paid, which is much quicker. |
 | `abandon(choice)` | Stops waiting for a payoff. |
 | `current_odds()`, `average_odds()` | The odds for the next choice, and the average over the choices so far. |
@@ -57,7 +57,7 @@ Odds are lists of whole-number shares, in the order of the actions, that add up 
 
 - **Payoffs may come late, and in any order.** Keep the `Choice`, and give it back to the mixer that made it. A pending choice takes memory until it's reported or abandoned.
 - **Give each mixer an id of its own, and a new one after a restart.** Reporting or abandoning a choice with another id is refused with `:another_mixer`, before any other reason. But two mixers with the same id can't be told apart, so one may count the other's payoff, at the wrong odds. That includes a copy of a mixer. Draw the id at random, as above, or take it from a counter that's saved before it's used. A constant or a number from a fixed seed comes back after a restart, so it only suits a mixer whose choices never outlive it.
-- **With `report_payoff`, set a floor,** such as 5% of the total split among the actions, or an action that starts badly may never be tried again. Also center the payoffs on 0: report a win and a loss as 1 and -1, since with 101 and 99 it can favor the worse action for many thousands of rounds. With `report_all`, a floor of 0 is fine.
+- **With `report_payoff`, set a floor,** such as 5% of the total split among the actions, or an action that starts badly may never be tried again. With `report_all`, a floor of 0 is fine.
 - **The average becomes hard to exploit when the rival adapts well,** as another mixer does. Against a rival with a habit, the mixer punishes the habit, and its average is then exploitable too. There's one average over all rounds, so with some actions left out it may stay exploitable as well.
 - **Speed.** In bench/main.stet, a round takes about 0.2 µs with 3 actions, and 4 µs with 100. `exploitability` solves the game exactly, which for a random table of payoffs up to 1,000 takes 50 ms at 50 by 50, 3 s at 100 by 100 and 85 s at 200 by 200, and longer with larger payoffs. It's much quicker if one side has few actions (0.1 s at 30,000 by 2), or if neither needs to mix (0.2 s at 1,000 by 1,000). `worst_case` only reads the table once.
 
@@ -68,7 +68,8 @@ NOTES.md has the finer rules.
 - Current and average odds add up to exactly the total. An unavailable action gets no share, and is never chosen.
 - In the current odds, every available action gets the floor, and the rest is in proportion to positive regret, to within one share. An action without positive regret gets only the floor while an available one has some.
 - A choice is drawn from the current odds, and each action is drawn by exactly as many rolls as it has shares.
-- A report changes the regrets by an amount that depends only on its payoffs, the chosen action, and the odds and available actions when the choice was made, whatever has happened since.
+- A report changes the regrets by an amount that depends only on its payoffs, the chosen action, and the odds, baseline and available actions when the choice was made, whatever has happened since.
+- That baseline is the mean of the lone payoffs accepted by then, rounded down to a millionth, or if there were none, the first that's ever accepted. Nothing else joins the mean, and no report is refused for the size of their sum.
 - A choice can be reported or abandoned only once, whatever calls come in between, and a refused call changes nothing.
 - A choice carries its mixer's id. A mixer with another id never counts or abandons it, and always refuses it as `:another_mixer`.
 - The average is in proportion to the sum of the odds that the choices were made with, to within one share.
@@ -91,6 +92,8 @@ NOTES.md has the finer rules.
 - That the solver is quick on narrow tables and on games that need no mixing, in whatever order the actions are listed.
 - Which `Problem` any other refused call gives, and how an `Amount` prints.
 - That the id has no effect on the odds.
-- That a lone payoff teaches on average what all of them would, if every available action has a share, and that play becomes hard to exploit over a match.
+- That a lone payoff teaches on average what all of them would, if every available action has a share and the baseline was known when the choice was made.
+- That play becomes hard to exploit over a match, and that the better action is favored when payoffs are far from zero.
+- That adding the same amount to every payoff changes nothing.
 
 The tests also compare the mixer with a model that keeps the whole history, with Ints, texts and cases for actions, and compare `exploitability` with brute force on generated tables up to 4 by 4, with every set of unavailable actions.

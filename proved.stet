@@ -92,8 +92,9 @@ fn settles_twice<Action: Key + Copy + Owned>(
   again.settled() == choice
 }
 
-// Whatever happens in between, a payoff is divided by the share that `current_odds` gave its action
-// just before the choice, and an action that was unavailable then keeps its regret.
+// Whatever happens in between, a payoff is measured from the mean just before the choice, and is
+// divided by the share that `current_odds` gave its action then. An action that was unavailable
+// then keeps its regret.
 fn pay_late<Action: Key + Copy + Owned>(
   edit mixer: Mixer<Action>,
   roll: Roll,
@@ -104,8 +105,14 @@ fn pay_late<Action: Key + Copy + Owned>(
   claim if succeeds { result }
 
   shares = mixer.current_odds(unavailable)
+  spec heard = mixer.tally()
   choice = mixer.choose(roll, unavailable)
   spec made = mixer.remembered(choice)
+  prove made is some(decision) and heard.has_mean(decision.baseline)
+  prove made is some(decision) and (decision.baseline is none) == (heard.count == 0)
+  prove made is some(decision)
+    and if decision.baseline is some(mean) { mean == mean_of(heard.sum, heard.count) }
+
   for change in between {
     invariant mixer.actions == (old mixer).actions and choice.number < mixer.choice_count
     invariant identical(mixer.remembered(choice), made)
@@ -118,19 +125,43 @@ fn pay_late<Action: Key + Copy + Owned>(
   before = mixer.regrets()
   mixer.report_payoff(choice, payoff)
   after = mixer.regrets()
+  spec baseline = if heard.count > 0 {
+    mean_of(heard.sum, heard.count)
+  } else {
+    (mixer.tally().first else 0) * total_shares
+  }
+
+  prove made is some(decision)
+    and baseline
+      == if decision.baseline is some(mean) {
+        mean
+      } else {
+        (mixer.tally().first else 0) * total_shares
+      }
+
+  prove made is some(decision) and every i in 0..mixer.actions.size {
+    after[i].millionths - before[i].millionths
+      == decision.estimated_gain(payoff, mixer.tally().first else 0, i)
+  }
+
+  prove made is some(decision)
+    and every i, action in mixer.actions { (action == choice.action) == (i == decision.chosen) }
   proof_only(
     every i,
     action in mixer.actions {
       gain = after[i].millionths - before[i].millionths
-      received = payoff * total_shares
+      excess = payoff * total_shares - baseline
       if action == choice.action {
-        shares[i] > 0 and gain == received * total_shares / shares[i] - received
+        shares[i] > 0 and gain == excess * total_shares / shares[i] - excess
       } else {
-        gain == if unavailable.has(action) { 0 } else { -received }
+        gain == if unavailable.has(action) { 0 } else { -excess }
       }
     },
   )
 }
+
+// In millionths, rounded down.
+spec fn mean_of(sum: Int, count: Int) -> Int { (sum * total_shares).floor_div(max(count, 1)) }
 
 fn Change.settled(self) -> Choice<Action>? {
   match self {

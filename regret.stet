@@ -6,6 +6,7 @@ pub module
 must only panic explicitly
 
 import ./core/amount
+import ./core/baseline { Tally }
 import ./core/decision { Decision, Gain }
 import ./core/game
 import ./core/mix
@@ -36,6 +37,7 @@ pub type Mixer<Action: Key + Copy + Owned> {
   played: List<Score>,  // The sum of the shares that each choice was made with.
   pub readonly choice_count: Size,
   pending: Map<Choice<Action>, Decision>,
+  lone_payoffs: Tally,
 }
   claim 1 <= @actions.size <= total_shares and @floor * @actions.size <= total_shares
   claim every i, action in @actions { not @actions[..i].has(action) }
@@ -50,6 +52,7 @@ pub type Mixer<Action: Key + Copy + Owned> {
   claim every pub method except [choose] {
     @played == old @played and @choice_count == old @choice_count
   }
+  claim every pub method except [report_payoff] { identical(@lone_payoffs, old @lone_payoffs) }
 
 // `floor` is the exploration floor: the shares that each available action gets whatever its regret.
 // `id` has to differ from that of every other mixer whose choices could reach this one, including
@@ -70,6 +73,7 @@ pub fn Mixer.new(actions: [Action], floor: Share, id: Int) -> Mixer<Action> fail
   claim if succeeds {
     result.choice_count == 0
       and result.pending.is_empty()
+      and result.lone_payoffs.count == 0
       and every sum in result.played { sum == 0 }
   }
 
@@ -78,7 +82,16 @@ pub fn Mixer.new(actions: [Action], floor: Share, id: Int) -> Mixer<Action> fail
   if floor * actions.size > total_shares { fail :floor_too_high }
   if Set.of(actions).size < actions.size { fail :repeated_action }
   zeros = List<Score>.filled(actions.size, 0)
-  Mixer { actions, floor, id, regret: zeros, played: zeros, choice_count: 0, pending: Map() }
+  Mixer {
+    actions,
+    floor,
+    id,
+    regret: zeros,
+    played: zeros,
+    choice_count: 0,
+    pending: Map(),
+    lone_payoffs: Tally.new(),
+  }
 }
 
 // The odds that a choice would be made with now.
@@ -149,6 +162,7 @@ pub fn Mixer.choose(edit self, roll: Roll, unavailable: [Action] = []) -> Choice
     @pending.get(result) is some(made)
       and made.shares == (old self).current_odds(unavailable)
       and made.available == @allowed(unavailable)
+      and @lone_payoffs.has_mean(made.baseline)
       and result.action == @actions[odds.draw(made.shares, roll)] == @actions[made.chosen]
       and every i, sum in @played { sum == (old @played)[i] + made.shares[i] }
   }
@@ -156,7 +170,8 @@ pub fn Mixer.choose(edit self, roll: Roll, unavailable: [Action] = []) -> Choice
   claim if succeeds { @keeps_others(old self, result) and @regret == old @regret }
 
   available = @availability(unavailable)
-  made = Decision.new(odds.from_scores(@regret, available, @floor), available, roll)
+  shares = odds.from_scores(@regret, available, @floor)
+  made = Decision.new(shares, available, @lone_payoffs.mean(), roll)
   choice = Choice { mixer_id: @id, number: @choice_count, action: @actions[made.chosen] }
   @choice_count += 1
   for i, share in made.shares { @played[i] += share }
@@ -189,25 +204,31 @@ pub fn Mixer.report_all(edit self, choice: Choice<Action>, payoffs: [Int]) fails
 }
 
 // Reports only what the chosen action paid. This needs a floor above 0, since nothing is learned
-// about an action that's never tried.
+// about an action that's never tried. The payoff is measured from the mean of those that had been
+// reported this way when the choice was made, or if there were none, from the first that ever is.
 pub fn Mixer.report_payoff(edit self, choice: Choice<Action>, payoff: Int) fails Problem {
+  spec first = (old @lone_payoffs).first else payoff
+
   claim if fails { identical(self, old self) }
   claim if choice.mixer_id != @id { fails :another_mixer }
   claim succeeds
     == ((old @pending).get(choice) is some(made) and every i, before in old @regret {
-      (before + made.estimated_gain(payoff, i)).abs() <= odds.max_score
+      (before + made.estimated_gain(payoff, first, i)).abs() <= odds.max_score
     })
 
   claim if succeeds {
-    (old @pending).get(choice) is some(made)
-      and every i, after in @regret { after == (old @regret)[i] + made.estimated_gain(payoff, i) }
+    (old @pending).get(choice) is some(made) and every i, after in @regret {
+      after == (old @regret)[i] + made.estimated_gain(payoff, first, i)
+    }
   }
 
   claim if succeeds { not @pending.has(choice) and @keeps_others(old self, choice) }
+  claim if succeeds { @lone_payoffs.is_one_more(old @lone_payoffs, payoff) }
 
   @check_own(choice)
   made = @pending.get(choice) else fail :not_pending
-  @settle(choice, made.gains_from_one(payoff))
+  @settle(choice, made.gains_from_one(payoff, first: @lone_payoffs.first else payoff))
+  @lone_payoffs.add(payoff)
 }
 
 // Stops waiting for a payoff that will never come, and frees what was kept for it.
@@ -330,6 +351,8 @@ spec fn Mixer.leaves_a_choice(self, unavailable: [Action]) -> Bool {
 internal spec fn Mixer.remembered(self, choice: Choice<Action>) -> Decision? {
   @pending.get(choice)
 }
+
+internal spec fn Mixer.tally(self) -> Tally { @lone_payoffs }
 
 // Whether what's remembered of every choice but this one is as it was.
 spec fn Mixer.keeps_others(self, before: Mixer<Action>, choice: Choice<Action>) -> Bool {

@@ -73,17 +73,24 @@ test "a regret can grow to the size of an Int, and no further" {
   expect mixer == before
 }
 
+// The first lone payoff only sets the baseline, so this mixer has had one of 0.
+fn with_baseline_of_zero(floor: Share) -> Mixer<Hand> {
+  var mixer = Mixer<Hand>.new(Hand.all, floor, id: 1)
+  mixer.report_payoff(mixer.choose(0), 0)
+  mixer
+}
+
 test "a payoff is divided by the chance that its action had" {
-  var mixer = Mixer<Hand>.new(Hand.all, floor: 100_000, id: 1)
+  var mixer = with_baseline_of_zero(floor: 100_000)
   mixer.report_payoff(mixer.choose(0, [:scissors]), 6)
   expect regrets_of(mixer) == ["6.000000", "-6.000000", "0.000000"]
   expect mixer.current_odds() == [800_000, 100_000, 100_000]
-  mixer.report_payoff(mixer.choose(total_shares - 1), -1)
+  mixer.report_payoff(mixer.choose(total_shares - 1), 2)  // The baseline is now 3.
   expect regrets_of(mixer) == ["7.000000", "-5.000000", "-9.000000"]
 }
 
 test "a late payoff is weighted by the odds that it was chosen with" {
-  var mixer = Mixer<Hand>.new(Hand.all, floor: 100_000, id: 1)
+  var mixer = with_baseline_of_zero(floor: 100_000)
   late = mixer.choose(total_shares - 1, [:scissors])
   mixer.report_payoff(mixer.choose(0, [:scissors]), 6)
 
@@ -111,9 +118,9 @@ test "a choice is settled only once, in whichever way" {
 }
 
 test "many choices can wait at once, and be reported in the opposite order" {
-  var mixer = Mixer<Hand>.new(Hand.all, floor: 0, id: 1), choices = List<Choice<Hand>>()
+  var mixer = with_baseline_of_zero(floor: 0), choices = List<Choice<Hand>>()
   for _ in 0..5000 { choices.push(mixer.choose(0, [:scissors])) }
-  expect mixer.pending_count() == 5000 and mixer.choice_count == 5000
+  expect mixer.pending_count() == 5000 and mixer.choice_count == 5001
 
   for choice in choices.reversed() { mixer.report_payoff(choice, 1) }
   expect mixer.pending_count() == 0
@@ -121,7 +128,7 @@ test "many choices can wait at once, and be reported in the opposite order" {
 }
 
 test "a huge payoff at the longest odds is refused, and can be abandoned" {
-  var mixer = Mixer<Hand>.new(Hand.all, floor: 1, id: 1)
+  var mixer = with_baseline_of_zero(floor: 1)
   mixer.report_all(mixer.choose(0), [0, 0, 1])
   choice = mixer.choose(0)
   expect mixer.current_odds()[0] == 1

@@ -1,11 +1,13 @@
 // What's remembered of a choice until its payoff comes, and the regret that the payoff causes.
 
+import ./baseline { Baseline }
 import ./odds { Roll, Score, Share, total_shares }
 
-// The odds in force when an action was chosen, and that action's position.
+// The odds and the baseline in force when an action was chosen, and that action's position.
 pub type Decision {
   pub readonly shares: List<Share>,
   pub readonly available: List<Bool>,
+  pub readonly baseline: Baseline?,  // None if no lone payoff had been accepted yet.
   pub readonly chosen: Size,
 }
   claim @shares.size == @available.size <= total_shares
@@ -14,14 +16,20 @@ pub type Decision {
 // What one round adds to an action's regret, in millionths of a payoff.
 pub type Gain = i128 where -(1 << 110) <= it <= 1 << 110
 
-pub fn Decision.new(take shares: List<Share>, take available: List<Bool>, roll: Roll) -> Decision {
+pub fn Decision.new(
+  take shares: List<Share>,
+  take available: List<Bool>,
+  baseline: Baseline?,
+  roll: Roll,
+) -> Decision {
   proved require shares.size == available.size <= total_shares and shares.sum() == total_shares
 
   claim result.shares == old shares and result.available == old available
+  claim result.baseline == baseline
   claim result.chosen == odds.draw(result.shares, roll)
 
   chosen = odds.draw(shares, roll)
-  Decision { shares, available, chosen }
+  Decision { shares, available, baseline, chosen }
 }
 
 // How much more each action would have paid than these odds could be expected to. An action that
@@ -43,23 +51,26 @@ pub spec fn Decision.missed_gain(self, payoffs: [Int], i: Int) -> Int {
   (payoffs.get(i) else 0) * total_shares - odds.weighted_sum(@shares, payoffs, @shares.size)
 }
 
-// Estimates the same gains from the chosen action's payoff alone. That payoff is divided by the
-// chance of choosing it, and the others count as 0, so that on average each counts as what it is.
-pub fn Decision.gains_from_one(self, payoff: Int) -> List<Gain> {
+// Estimates the same gains from the chosen action's payoff alone. That payoff less the baseline is
+// divided by the chance of choosing it, and the others are taken to have paid the baseline, so that
+// on average each counts as what it is. `first` is the first lone payoff that the mixer accepts,
+// which is the baseline of a choice that was made before there was a mean.
+pub fn Decision.gains_from_one(self, payoff: Int, first: Int) -> List<Gain> {
   claim result.size == @shares.size
-  claim every i, gain in result { gain == @estimated_gain(payoff, i) }
+  claim every i, gain in result { gain == @estimated_gain(payoff, first, i) }
 
-  received = i128(payoff) * total_shares
-  var gains = List<Gain>.filled_by(@shares.size, i => if @available[i] { -received } else { 0 })
-  gains[@chosen] = received * total_shares / @shares[@chosen] - received
+  excess = i128(payoff) * total_shares - (@baseline else i128(first) * total_shares)
+  var gains = List<Gain>.filled_by(@shares.size, i => if @available[i] { -excess } else { 0 })
+  gains[@chosen] = excess * total_shares / @shares[@chosen] - excess
   gains
 }
 
-pub spec fn Decision.estimated_gain(self, payoff: Int, i: Int) -> Int {
+pub spec fn Decision.estimated_gain(self, payoff: Int, first: Int, i: Int) -> Int {
+  excess = payoff * total_shares - if @baseline is some(mean) { mean } else { first * total_shares }
   if i == @chosen {
-    payoff * total_shares * total_shares / @shares[@chosen] - payoff * total_shares
+    excess * total_shares / @shares[@chosen] - excess
   } else if @available.get(i) == true {
-    -payoff * total_shares
+    -excess
   } else {
     0
   }

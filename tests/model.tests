@@ -10,9 +10,21 @@ type Floor = Int where 0 <= it <= 250_000
 type Step = choose(Roll, [Bool; 4]) | settle(u8, Outcome)
 type Outcome = received(i32) | all_paid([i32; 4]) | abandoned
 
-data Round { odds: List<Int>, is_open: [Bool; 4], played: Int, outcome: Outcome? = none }
+data Round {
+  odds: List<Int>,
+  is_open: [Bool; 4],
+  played: Int,
+  lone_count: Int,  // How many lone payoffs had been accepted when the choice was made.
+  outcome: Outcome? = none,
+}
 
-fn regret_for(history: [Round], action: Int) -> i128 {
+// `lone` is every lone payoff that has been accepted, in that order.
+fn baseline_for(round: Round, lone: [i128]) -> i128 {
+  if round.lone_count == 0 { return total * lone[0] }
+  (total * lone[..round.lone_count].sum()).floor_div(round.lone_count)
+}
+
+fn regret_for(history: [Round], lone: [i128], action: Int) -> i128 {
   var sum: i128 = 0
   for round in history {
     outcome = round.outcome else continue
@@ -20,8 +32,9 @@ fn regret_for(history: [Round], action: Int) -> i128 {
 
     match outcome {
       :received(payoff) => {
-        if action == round.played { sum += total * total * payoff / round.odds[action] }
-        sum -= total * payoff
+        measured = total * payoff - baseline_for(round, lone)
+        if action == round.played { sum += total * measured / round.odds[action] }
+        sum -= measured
       }
       :all_paid(payoffs) => for other, share in round.odds {
         sum += (i128(payoffs[action]) - payoffs[other]) * share
@@ -55,8 +68,8 @@ fn odds_for(scores: [i128], is_open: [Bool; 4], floor: Int) -> List<Int> {
   })
 }
 
-fn regrets_for(history: [Round]) -> List<i128> {
-  List<i128>.filled_by(4, action => regret_for(history, action))
+fn regrets_for(history: [Round], lone: [i128]) -> List<i128> {
+  List<i128>.filled_by(4, action => regret_for(history, lone, action))
 }
 
 fn settle<Action: Key + Copy + Owned>(
@@ -74,7 +87,7 @@ fn settle<Action: Key + Copy + Owned>(
 // The model knows the four actions only by their positions, and its odds don't depend on the id.
 fn compare<Action: Key + Copy + Owned>(actions: [Action], floor: Floor, id: Int, steps: [Step]) {
   var mixer = Mixer<Action>.new(actions, floor, id)
-  var history = List<Round>(), choices = List<Choice<Action>>()
+  var history = List<Round>(), lone = List<i128>(), choices = List<Choice<Action>>()
   for step in steps {
     match step {
       :choose(roll, is_open) => {
@@ -85,13 +98,13 @@ fn compare<Action: Key + Copy + Owned>(actions: [Action], floor: Floor, id: Int,
           continue
         }
 
-        odds = odds_for(regrets_for(history), is_open, floor)
+        odds = odds_for(regrets_for(history, lone), is_open, floor)
         expect mixer.current_odds(closed).map(share => Int(share)) == odds
         played = [1, 2, 3, 4].count(end => odds[..end].sum() <= roll)
         choices.push(mixer.choose(roll, closed))
         expect choices.last()
           == Choice { mixer_id: id, number: history.size, action: actions[played] }
-        history.push(Round { odds, is_open, played })
+        history.push(Round { odds, is_open, played, lone_count: lone.size })
 
         sums = List<i128>.filled_by(4, action => history.sum(round => round.odds[action]))
         expect mixer.average_odds(closed).map(share => Int(share)) == odds_for(sums, is_open, 0)
@@ -110,13 +123,14 @@ fn compare<Action: Key + Copy + Owned>(actions: [Action], floor: Floor, id: Int,
         if history[at].outcome is none {
           settle(edit mixer, choices[at], outcome)
           history[at].outcome = outcome
+          if outcome is :received(payoff) { lone.push(payoff) }
         } else {
           expect settle(edit mixer, choices[at], outcome) fails :not_pending
         }
       }
     }
 
-    expect mixer.regrets().map(regret => regret.millionths) == regrets_for(history)
+    expect mixer.regrets().map(regret => regret.millionths) == regrets_for(history, lone)
     expect mixer.pending_count() == history.count(round => round.outcome is none)
     expect mixer.id == id and mixer.average_odds().sum() == total_shares
   }
