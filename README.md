@@ -70,6 +70,7 @@ NOTES.md has the finer rules.
 - A choice is drawn from the current odds, and each action is drawn by exactly as many rolls as it has shares.
 - A report changes the regrets by an amount that depends only on its payoffs, the chosen action, and the odds, baseline and available actions when the choice was made, whatever has happened since.
 - That baseline is the mean of the lone payoffs accepted by then, rounded down to a millionth, or if there were none, the first that's ever accepted. Nothing else joins the mean, and no report is refused for the size of their sum.
+- Adding the same amount to every payoff, in all of a mixer's reports, changes no regret, no odds and no choice, nor which calls are refused.
 - A choice can be reported or abandoned only once, whatever calls come in between, and a refused call changes nothing.
 - A choice carries its mixer's id. A mixer with another id never counts or abandons it, and always refuses it as `:another_mixer`.
 - The average is in proportion to the sum of the odds that the choices were made with, to within one share.
@@ -94,6 +95,5 @@ NOTES.md has the finer rules.
 - That the id has no effect on the odds.
 - That a lone payoff teaches on average what all of them would, if every available action has a share and the baseline was known when the choice was made.
 - That play becomes hard to exploit over a match, and that the better action is favored when payoffs are far from zero.
-- That adding the same amount to every payoff changes nothing.
 
 The tests also compare the mixer with a model that keeps the whole history, with Ints, texts and cases for actions, and compare `exploitability` with brute force on generated tables up to 4 by 4, with every set of unavailable actions.

@@ -4,6 +4,7 @@
 // of a mixer with each common kind of action. A rule about several calls is a function that makes
 // them.
 
+import ./core/shift
 import ./regret { Choice, Mixer, Problem, Roll, Share, total_shares }
 
 pub type Hand = rock | paper | scissors
@@ -27,6 +28,7 @@ pub data Session<Action: Key + Copy + Owned> {
   table: List<List<Int>>,
   roll: Roll,
   payoff: Int,
+  amount: Int,
 }
 
 pub fn play_with_ints(session: Session<Int>) { play(session) }
@@ -49,6 +51,8 @@ fn play<Action: Key + Copy + Owned>(session: Session<Action>) {
   for first in session.changes {
     for again in session.changes { _ = settles_twice(edit mixer, first, session.changes, again) }
   }
+
+  _ = ignores_a_shift(session, session.amount)
 
   var other = Mixer<Action>.new(session.actions, session.floor, session.other_id)
   for change in session.changes {
@@ -162,6 +166,104 @@ fn pay_late<Action: Key + Copy + Owned>(
 
 // In millionths, rounded down.
 spec fn mean_of(sum: Int, count: Int) -> Int { (sum * total_shares).floor_div(max(count, 1)) }
+
+// Adding the same amount to every payoff changes no choice, no regret and no odds, nor which calls
+// are refused. That's for as long as each payoff is still an Int.
+fn ignores_a_shift<Action: Key + Copy + Owned>(session: Session<Action>, amount: Int) -> Bool
+    fails Problem {
+  claim if succeeds { result }
+
+  var plain = Mixer<Action>.new(session.actions, session.floor, session.id)
+  var shifted = copy plain
+  for change in session.changes {
+    invariant shifted.is_shifted(plain, amount)
+
+    is_alike = match change {
+      :choose(roll, unavailable) =>
+        choose_alike(edit shifted, edit plain, amount, roll, unavailable)
+      :report_all(choice, payoffs) =>
+        report_all_alike(edit shifted, edit plain, amount, choice, payoffs)
+      :report_payoff(choice, payoff) =>
+        report_payoff_alike(edit shifted, edit plain, amount, choice, payoff)
+      :abandon(_) => accepts(edit shifted, change) == accepts(edit plain, change)
+    }
+
+    if not is_alike { return false }
+  }
+
+  shifted.regrets() == plain.regrets()
+    and shifted.current_odds(session.unavailable) == plain.current_odds(session.unavailable)
+    and shifted.average_odds(session.unavailable) == plain.average_odds(session.unavailable)
+}
+
+// Each of these makes one call of both mixers, and says whether the two calls ended alike.
+
+fn choose_alike<Action: Key + Copy + Owned>(
+  edit shifted: Mixer<Action>,
+  edit plain: Mixer<Action>,
+  amount: Int,
+  roll: Roll,
+  unavailable: [Action],
+) -> Bool {
+  proved require shifted.is_shifted(plain, amount)
+
+  claim result and shifted.is_shifted(plain, amount)
+
+  proof shift.moves_the_mean(shifted.tally(), plain.tally(), amount)
+  ours: Choice<Action>? = shifted.choose(roll, unavailable) catch _ { none }
+  theirs: Choice<Action>? = plain.choose(roll, unavailable) catch _ { none }
+  ours == theirs
+}
+
+fn report_all_alike<Action: Key + Copy + Owned>(
+  edit shifted: Mixer<Action>,
+  edit plain: Mixer<Action>,
+  amount: Int,
+  choice: Choice<Action>,
+  payoffs: [Int],
+) -> Bool {
+  proved require shifted.is_shifted(plain, amount)
+
+  claim result and shifted.is_shifted(plain, amount)
+
+  more = payoffs.map(payoff => payoff + amount)
+  proof shift.keeps_missed_gains(
+    shifted.remembered(choice),
+    plain.remembered(choice),
+    amount,
+    more,
+    payoffs,
+  )
+  accepts(edit shifted, :report_all(choice, more))
+    == accepts(edit plain, :report_all(choice, payoffs))
+}
+
+fn report_payoff_alike<Action: Key + Copy + Owned>(
+  edit shifted: Mixer<Action>,
+  edit plain: Mixer<Action>,
+  amount: Int,
+  choice: Choice<Action>,
+  payoff: Int,
+) -> Bool {
+  proved require shifted.is_shifted(plain, amount)
+
+  claim result and shifted.is_shifted(plain, amount)
+
+  proof shift.keeps_estimated_gains(
+    shifted.remembered(choice),
+    plain.remembered(choice),
+    amount,
+    payoff,
+    plain.tally().first else payoff,
+  )
+  accepts(edit shifted, :report_payoff(choice, payoff + amount))
+    == accepts(edit plain, :report_payoff(choice, payoff))
+}
+
+fn accepts<Action: Key + Copy + Owned>(edit mixer: Mixer<Action>, change: Change<Action>) -> Bool {
+  apply(edit mixer, change) catch _ { return false }
+  true
+}
 
 fn Change.settled(self) -> Choice<Action>? {
   match self {

@@ -12,6 +12,7 @@ import ./core/game
 import ./core/mix
 import ./core/odds { Score }
 import ./core/problem
+import ./core/shift
 
 // Odds always add up to exactly this.
 pub const total_shares = odds.total_shares
@@ -359,4 +360,18 @@ spec fn Mixer.keeps_others(self, before: Mixer<Action>, choice: Choice<Action>) 
   every other: Choice<Action> {
     other == choice or identical(@pending.get(other), before.pending.get(other))
   }
+}
+
+// Whether this mixer is as `plain` would be if each of its payoffs had been `amount` more.
+internal spec fn Mixer.is_shifted(self, plain: Mixer<Action>, amount: Int) -> Bool {
+  @actions == plain.actions
+    and @floor == plain.floor
+    and @id == plain.id
+    and @regret == plain.regret
+    and @played == plain.played
+    and @choice_count == plain.choice_count
+    and shift.of_tally(@lone_payoffs, plain.lone_payoffs, amount)
+    and every choice: Choice<Action> {
+      shift.of_decision(@pending.get(choice), plain.pending.get(choice), amount)
+    }
 }

@@ -11,6 +11,7 @@ pub type Decision {
   pub readonly chosen: Size,
 }
   claim @shares.size == @available.size <= total_shares
+  claim @shares.sum() == total_shares
   claim @chosen < @shares.size and @shares[@chosen] > 0
 
 // What one round adds to an action's regret, in millionths of a payoff.

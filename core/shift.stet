@@ -1,0 +1,86 @@
+// Shows that when the same amount is added to every payoff, the baseline moves by as much, and so
+// the gains stay as they were. This is only for proofs, and none of it is compiled.
+
+import ./baseline { Baseline, Tally }
+import ./decision { Decision }
+import ./odds { Share, total_shares }
+
+// Each of these says whether `shifted` is as `plain` would be if every payoff were `amount` more.
+
+pub spec fn of_baseline(shifted: Baseline?, plain: Baseline?, amount: Int) -> Bool {
+  level = plain else return shifted is none
+  shifted is some(moved) and moved == level + amount * total_shares
+}
+
+pub spec fn of_tally(shifted: Tally, plain: Tally, amount: Int) -> Bool {
+  shifted.count == plain.count
+    and shifted.sum == plain.sum + amount * plain.count
+    and if plain.first is some(first) { shifted.first is some(moved) and moved == first + amount }
+}
+
+pub spec fn of_decision(shifted: Decision?, plain: Decision?, amount: Int) -> Bool {
+  made = plain else return shifted is none
+  shifted is some(moved)
+    and moved.shares == made.shares
+    and moved.available == made.available
+    and moved.chosen == made.chosen
+    and of_baseline(moved.baseline, made.baseline, amount)
+}
+
+pub spec fn of_payoffs(shifted: [Int], plain: [Int], amount: Int) -> Bool {
+  shifted.size == plain.size and every i, payoff in plain { shifted[i] == payoff + amount }
+}
+
+pub proof fn moves_the_mean(shifted: Tally, plain: Tally, amount: Int) {
+  require of_tally(shifted, plain, amount)
+
+  claim every moved: Baseline? {
+    every mean: Baseline? {
+      if shifted.has_mean(moved) and plain.has_mean(mean) { of_baseline(moved, mean, amount) }
+    }
+  }
+}
+
+pub proof fn keeps_estimated_gains(
+  shifted: Decision?,
+  plain: Decision?,
+  amount: Int,
+  payoff: Int,
+  first: Int,
+) {
+  require of_decision(shifted, plain, amount)
+
+  claim if shifted is some(moved) and plain is some(made) {
+    every i in 0..made.shares.size {
+      moved.estimated_gain(payoff + amount, first + amount, i)
+        == made.estimated_gain(payoff, first, i)
+    }
+  }
+}
+
+pub proof fn keeps_missed_gains(
+  shifted: Decision?,
+  plain: Decision?,
+  amount: Int,
+  more: [Int],
+  payoffs: [Int],
+) {
+  require of_decision(shifted, plain, amount) and of_payoffs(more, payoffs, amount)
+
+  claim if shifted is some(moved) and plain is some(made) and payoffs.size == made.shares.size {
+    every i in 0..made.shares.size { moved.missed_gain(more, i) == made.missed_gain(payoffs, i) }
+  }
+
+  if plain is some(made) and payoffs.size == made.shares.size {
+    moves_the_sum(made.shares, more, payoffs, amount, payoffs.size)
+  }
+}
+
+proof fn moves_the_sum(shares: [Share], more: [Int], payoffs: [Int], amount: Int, count: Int) {
+  require of_payoffs(more, payoffs, amount) and 0 <= count <= shares.size == payoffs.size
+
+  claim odds.weighted_sum(shares, more, count)
+    == odds.weighted_sum(shares, payoffs, count) + amount * shares[..count].sum()
+
+  if count > 0 { moves_the_sum(shares, more, payoffs, amount, count - 1) }
+}
