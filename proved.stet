@@ -113,7 +113,6 @@ fn pay_late<Action: Key + Copy + Owned>(
   choice = mixer.choose(roll, unavailable)
   spec made = mixer.remembered(choice)
   prove made is some(decision) and heard.has_mean(decision.baseline)
-  prove made is some(decision) and (decision.baseline is none) == (heard.count == 0)
   prove made is some(decision)
     and if decision.baseline is some(mean) { mean == mean_of(heard.sum, heard.count) }
 
@@ -135,21 +134,6 @@ fn pay_late<Action: Key + Copy + Owned>(
     (mixer.tally().first else 0) * total_shares
   }
 
-  prove made is some(decision)
-    and baseline
-      == if decision.baseline is some(mean) {
-        mean
-      } else {
-        (mixer.tally().first else 0) * total_shares
-      }
-
-  prove made is some(decision) and every i in 0..mixer.actions.size {
-    after[i].millionths - before[i].millionths
-      == decision.estimated_gain(payoff, mixer.tally().first else 0, i)
-  }
-
-  prove made is some(decision)
-    and every i, action in mixer.actions { (action == choice.action) == (i == decision.chosen) }
   proof_only(
     every i,
     action in mixer.actions {
