@@ -58,6 +58,7 @@ Odds are lists of whole-number shares, in the order of the actions, that add up 
 - **Payoffs may come late, and in any order.** Keep the `Choice`, and give it back to the mixer that made it. A pending choice takes memory until it's reported or abandoned.
 - **Give each mixer an id of its own, and a new one after a restart.** Reporting or abandoning a choice with another id is refused with `:another_mixer`, before any other reason. But two mixers with the same id can't be told apart, so one may count the other's payoff, at the wrong odds. That includes a copy of a mixer. Draw the id at random, as above, or take it from a counter that's saved before it's used. A constant or a number from a fixed seed comes back after a restart, so it only suits a mixer whose choices never outlive it.
 - **With `report_payoff`, set a floor,** such as 5% of the total split among the actions, or an action that starts badly may never be tried again. With `report_all`, a floor of 0 is fine.
+- **The baseline never forgets.** One wild lone payoff stays in the mean, and can mislead the mixer for many rounds. After a first payoff of 100,000, with the rest 99 or 101, it still favored the worse action after 20,000 rounds in 44 of 100 runs.
 - **The average becomes hard to exploit when the rival adapts well,** as another mixer does. Against a rival with a habit, the mixer punishes the habit, and its average is then exploitable too. There's one average over all rounds, so with some actions left out it may stay exploitable as well.
 - **Speed.** In bench/main.stet, a round takes about 0.2 µs with 3 actions, and 4 µs with 100. `exploitability` solves the game exactly, which for a random table of payoffs up to 1,000 takes 50 ms at 50 by 50, 3 s at 100 by 100 and 85 s at 200 by 200, and longer with larger payoffs. It's much quicker if one side has few actions (0.1 s at 30,000 by 2), or if neither needs to mix (0.2 s at 1,000 by 1,000). `worst_case` only reads the table once.
 
@@ -91,7 +92,7 @@ NOTES.md has the finer rules.
 
 - That the solver finishes, without a panic. It's tried on generated tables up to 8 by 8, and on tables that would cycle without Bland's rule. Its choice of a pivot after a cycle is proved to follow that rule, but noticing the cycle is only tested.
 - That the solver is quick on narrow tables and on games that need no mixing, in whatever order the actions are listed.
-- Which `Problem` any other refused call gives, and how an `Amount` prints.
+- Which `Problem` is given when a call is refused for a reason other than the id, and how an `Amount` prints.
 - That the id has no effect on the odds.
 - That a lone payoff teaches on average what all of them would, if every available action has a share and the baseline was known when the choice was made.
 - That play becomes hard to exploit over a match, and that the better action is favored when payoffs are far from zero.
