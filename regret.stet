@@ -8,6 +8,7 @@ must only panic explicitly
 import ./core/amount
 import ./core/baseline { Tally }
 import ./core/decision { Decision, Gain }
+import ./core/fading
 import ./core/game
 import ./core/mix
 import ./core/odds { Score }
@@ -19,6 +20,7 @@ pub const total_shares = odds.total_shares
 
 pub type Share = odds.Share
 pub type Roll = odds.Roll
+pub type HalfLife = fading.HalfLife
 pub type Amount = amount.Amount
 pub type WorstCase = game.WorstCase
 pub type Exploitability = game.Exploitability
@@ -34,6 +36,7 @@ pub type Mixer<Action: Key + Copy + Owned> {
   pub readonly actions: List<Action>,
   pub readonly floor: Share,
   pub readonly id: Int,
+  pub readonly half_life: HalfLife?,
   regret: List<Score>,  // In millionths of a payoff.
   played: List<Score>,  // The sum of the shares that each choice was made with.
   pub readonly choice_count: Size,
@@ -48,7 +51,10 @@ pub type Mixer<Action: Key + Copy + Owned> {
     choice.mixer_id == @id and choice.number < @choice_count and made.shares.size == @actions.size
   }
   claim every pub method {
-    @actions == old @actions and @floor == old @floor and @id == old @id
+    @actions == old @actions
+      and @floor == old @floor
+      and @id == old @id
+      and @half_life == old @half_life
   }
   claim every pub method except [choose] {
     @played == old @played and @choice_count == old @choice_count
@@ -57,14 +63,20 @@ pub type Mixer<Action: Key + Copy + Owned> {
 
 // `floor` is the exploration floor: the shares that each available action gets whatever its regret.
 // `id` has to differ from that of every other mixer whose choices could reach this one, including
-// any from before a restart. It has no effect on the odds.
-pub fn Mixer.new(actions: [Action], floor: Share, id: Int) -> Mixer<Action> fails Problem {
+// any from before a restart. It has no effect on the odds. With a `half_life`, old rounds lose
+// half their weight each time that many more choices have been made. Without one, nothing fades.
+pub fn Mixer.new(actions: [Action], floor: Share, id: Int, half_life: Int? = none) -> Mixer<Action>
+    fails Problem {
   claim succeeds
     == (1 <= actions.size <= total_shares
       and floor * actions.size <= total_shares
-      and Set.of(actions).size == actions.size)
+      and Set.of(actions).size == actions.size
+      and if half_life is some(period) { period >= 1 })
   claim if succeeds {
-    result.actions == actions and result.floor == floor and result.id == id
+    result.actions == actions
+      and result.floor == floor
+      and result.id == id
+      and result.half_life == half_life
   }
 
   claim if succeeds {
@@ -82,11 +94,13 @@ pub fn Mixer.new(actions: [Action], floor: Share, id: Int) -> Mixer<Action> fail
   if actions.size > total_shares { fail :too_many_actions }
   if floor * actions.size > total_shares { fail :floor_too_high }
   if Set.of(actions).size < actions.size { fail :repeated_action }
+  if half_life is some(period) and period < 1 { fail :half_life_too_short }
   zeros = List<Score>.filled(actions.size, 0)
   Mixer {
     actions,
     floor,
     id,
+    half_life,
     regret: zeros,
     played: zeros,
     choice_count: 0,
@@ -168,7 +182,11 @@ pub fn Mixer.choose(edit self, roll: Roll, unavailable: [Action] = []) -> Choice
       and every i, sum in @played { sum == (old @played)[i] + made.shares[i] }
   }
 
-  claim if succeeds { @keeps_others(old self, result) and @regret == old @regret }
+  claim if succeeds { @keeps_others(old self, result) }
+  claim if succeeds and not @has_just_halved() { @regret == old @regret }
+  claim if succeeds and @has_just_halved() {
+    every i, regret in @regret { regret == (old @regret)[i] / 2 }
+  }
 
   available = @availability(unavailable)
   shares = odds.from_scores(@regret, available, @floor)
@@ -177,6 +195,7 @@ pub fn Mixer.choose(edit self, roll: Roll, unavailable: [Action] = []) -> Choice
   @choice_count += 1
   for i, share in made.shares { @played[i] += share }
   @pending[choice] = made
+  if fading.is_due(@half_life, @choice_count) { @halve() }
   choice
 }
 
@@ -314,6 +333,10 @@ fn Mixer.check_own(self, choice: Choice<Action>) fails Problem {
   if choice.mixer_id != @id { fail :another_mixer }
 }
 
+fn Mixer.halve(edit self) {
+  for edit regret in @regret { regret /= 2 }
+}
+
 fn Mixer.settle(edit self, choice: Choice<Action>, gains: [Gain]) fails Problem {
   proved require gains.size == @actions.size
 
@@ -349,6 +372,10 @@ spec fn Mixer.leaves_a_choice(self, unavailable: [Action]) -> Bool {
     and any action in @actions { not unavailable.has(action) }
 }
 
+spec fn Mixer.has_just_halved(self) -> Bool {
+  @half_life is some(period) and @choice_count % period == 0
+}
+
 internal spec fn Mixer.remembered(self, choice: Choice<Action>) -> Decision? {
   @pending.get(choice)
 }
@@ -367,6 +394,7 @@ internal spec fn Mixer.is_shifted(self, plain: Mixer<Action>, amount: Int) -> Bo
   @actions == plain.actions
     and @floor == plain.floor
     and @id == plain.id
+    and @half_life == plain.half_life
     and @regret == plain.regret
     and @played == plain.played
     and @choice_count == plain.choice_count

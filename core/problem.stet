@@ -14,6 +14,7 @@ pub type Problem =
   | wrong_payoff_count
   | regret_too_large
   | wrong_table_shape
+  | half_life_too_short
 
 pub Problem is Shown {
   fn text(self) -> Text {
@@ -29,6 +30,7 @@ pub Problem is Shown {
       :wrong_payoff_count => "there has to be one payoff for each action"
       :regret_too_large => "this payoff would take a regret beyond the range of an Int"
       :wrong_table_shape => "the table needs a row for each action, all as long and none empty"
+      :half_life_too_short => "the half-life has to be at least one choice"
     }
   }
 }
