@@ -201,18 +201,21 @@ pub fn Mixer.choose(edit self, roll: Roll, unavailable: [Action] = []) -> Choice
 
 // Reports what every action would have paid. The payoff of one that was unavailable is ignored.
 pub fn Mixer.report_all(edit self, choice: Choice<Action>, payoffs: [Int]) fails Problem {
+  spec age = (old self).halvings_since(choice)
+
   claim if fails { identical(self, old self) }
   claim if choice.mixer_id != @id { fails :another_mixer }
   claim succeeds
     == ((old @pending).get(choice) is some(made)
       and payoffs.size == @actions.size
       and every i, before in old @regret {
-        (before + made.missed_gain(payoffs, i)).abs() <= odds.max_score
+        (before + fading.halved(made.missed_gain(payoffs, i), age)).abs() <= odds.max_score
       })
 
   claim if succeeds {
-    (old @pending).get(choice) is some(made)
-      and every i, after in @regret { after == (old @regret)[i] + made.missed_gain(payoffs, i) }
+    (old @pending).get(choice) is some(made) and every i, after in @regret {
+      after == (old @regret)[i] + fading.halved(made.missed_gain(payoffs, i), age)
+    }
   }
 
   claim if succeeds { not @pending.has(choice) and @keeps_others(old self, choice) }
@@ -228,17 +231,18 @@ pub fn Mixer.report_all(edit self, choice: Choice<Action>, payoffs: [Int]) fails
 // reported this way when the choice was made, or if there were none, from the first that ever is.
 pub fn Mixer.report_payoff(edit self, choice: Choice<Action>, payoff: Int) fails Problem {
   spec first = (old @lone_payoffs).first else payoff
+  spec age = (old self).halvings_since(choice)
 
   claim if fails { identical(self, old self) }
   claim if choice.mixer_id != @id { fails :another_mixer }
   claim succeeds
     == ((old @pending).get(choice) is some(made) and every i, before in old @regret {
-      (before + made.estimated_gain(payoff, first, i)).abs() <= odds.max_score
+      (before + fading.halved(made.estimated_gain(payoff, first, i), age)).abs() <= odds.max_score
     })
 
   claim if succeeds {
     (old @pending).get(choice) is some(made) and every i, after in @regret {
-      after == (old @regret)[i] + made.estimated_gain(payoff, first, i)
+      after == (old @regret)[i] + fading.halved(made.estimated_gain(payoff, first, i), age)
     }
   }
 
@@ -337,8 +341,13 @@ fn Mixer.halve(edit self) {
   for edit regret in @regret { regret /= 2 }
 }
 
-fn Mixer.settle(edit self, choice: Choice<Action>, gains: [Gain]) fails Problem {
-  proved require gains.size == @actions.size
+fn Mixer.settle(edit self, choice: Choice<Action>, take gains: List<Gain>) fails Problem {
+  proved require gains.size == @actions.size and choice.number < @choice_count
+
+  age = fading.halvings(@half_life, @choice_count) - fading.halvings(@half_life, choice.number)
+  if age > 0 {
+    for edit gain in gains { gain = fading.fade(gain, age) }
+  }
 
   @regret = decision.add_gains(@regret, gains) else fail :regret_too_large
   _ = @pending.swap_remove(choice)
@@ -374,6 +383,12 @@ spec fn Mixer.leaves_a_choice(self, unavailable: [Action]) -> Bool {
 
 spec fn Mixer.has_just_halved(self) -> Bool {
   @half_life is some(period) and @choice_count % period == 0
+}
+
+// This includes one that came just after the choice, since its number counts those before it.
+spec fn Mixer.halvings_since(self, choice: Choice<Action>) -> Int {
+  period = @half_life else return 0
+  @choice_count / period - choice.number / period
 }
 
 internal spec fn Mixer.remembered(self, choice: Choice<Action>) -> Decision? {

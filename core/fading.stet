@@ -1,9 +1,33 @@
 // When a mixer with a half-life halves what it remembers, and what's left of an amount afterward.
 
+import ./decision { Gain }
+
 // A number of choices.
 pub type HalfLife = Int where it >= 1
 
 // Whether a halving comes just after this many choices.
 pub fn is_due(half_life: HalfLife?, choice_count: Size) -> Bool {
   half_life is some(period) and choice_count % period == 0
+}
+
+// How many halvings there have been after this many choices.
+pub fn halvings(half_life: HalfLife?, choice_count: Size) -> Size {
+  if half_life is some(period) { choice_count / period } else { 0 }
+}
+
+// Halves a gain so many times. Any gain reaches 0 within 111, however old its choice is.
+pub fn fade(gain: Gain, times: Size) -> Gain {
+  claim result == halved(gain, times)
+
+  var left = gain
+  for _ in 0..times {
+    if left == 0 { break }
+    left /= 2
+  }
+
+  left
+}
+
+pub spec fn halved(amount: Int, times: Int) -> Int {
+  if times <= 0 { amount } else { halved(amount, times - 1) / 2 }
 }

@@ -30,3 +30,80 @@ test "a halving follows any choice that's due, and rounds every regret toward 0"
   expect regrets_of(mixer) == ["0.333333", "-0.166666", "-0.166666"]
   expect mixer.average_odds() == [661_666, 171_667, 166_667]
 }
+
+// Makes three choices, each with a full report, and expects the regrets along the way.
+fn after_three_rounds() -> Mixer<Action> {
+  var mixer = new_mixer(2)
+  mixer.report_all(mixer.choose(0), [1, 0])
+  expect regrets_of(mixer) == ["0.500000", "-0.500000"]
+
+  expect mixer.current_odds() == [990_000, 10_000]
+  second = mixer.choose(0)
+  expect regrets_of(mixer) == ["0.250000", "-0.250000"]
+  mixer.report_all(second, [0, 1])
+  expect regrets_of(mixer) == ["0.245000", "0.245000"]
+
+  mixer.report_all(mixer.choose(0), [4, 0])
+  mixer
+}
+
+test "the halving just after a choice halves what its report adds" {
+  mixer = after_three_rounds()
+  expect regrets_of(mixer) == ["2.245000", "-1.755000"]
+  expect mixer.average_odds() == [663_333, 336_667]
+}
+
+test "without a half-life, nothing fades" {
+  var mixer = new_mixer(none)
+  for payoffs in [[1, 0], [0, 1], [4, 0]] { mixer.report_all(mixer.choose(0), payoffs) }
+  expect regrets_of(mixer) == ["2.490000", "-1.510000"]
+  expect mixer.average_odds() == [663_333, 336_667]
+}
+
+test "a late report fades by the age of its own choice" {
+  var mixer = new_mixer(2)
+  choices = List.filled_by(5, _ => mixer.choose(0))
+  for (at, regret) in [(4, 4), (0, 5), (2, 7)] {
+    mixer.report_all(choices[at], [8, 0])
+    expect regrets_of(mixer) == ["{regret}.000000", "{-regret}.000000"]
+  }
+
+  expect mixer.report_all(choices[0], [8, 0]) fails :not_pending
+  expect mixer.pending_count() == 2
+}
+
+test "a report settles its choice even if it's too old to add anything" {
+  var mixer = new_mixer(1)
+  oldest = mixer.choose(0)
+  for _ in 0..200 { mixer.abandon(mixer.choose(0)) }
+  mixer.report_all(oldest, [Int.max_value(), Int.min_value()])
+  expect regrets_of(mixer) == ["0.000000", "0.000000"] and mixer.pending_count() == 0
+}
+
+test "the largest lone payoff at the longest odds takes 104 halvings to fade away" {
+  (halvings, millionths) = each((102, 3), (103, 1), (104, 0), (128, 0))
+  var mixer = Mixer<Action>.new([:a, :b], floor: 1, id: 1, half_life: 1)
+  mixer.report_payoff(mixer.choose(0), Int.min_value())
+  mixer.report_all(mixer.choose(0), [0, 1])
+  expect mixer.current_odds()[0] == 1
+
+  oldest = mixer.choose(0)
+  for _ in 1..halvings { mixer.abandon(mixer.choose(0)) }
+  mixer.report_payoff(oldest, Int.max_value())
+  expect mixer.regrets().map(regret => regret.millionths) == [millionths, 0]
+}
+
+test "a report that was too large is accepted once it has faded enough" {
+  large = 9_000_000_000_000_000_000
+  var mixer = new_mixer(3)
+  first = mixer.choose(0)
+  second = mixer.choose(0)
+  mixer.report_all(first, [large, -large])
+  expect regrets_of(mixer) == ["{large}.000000", "{-large}.000000"]
+  expect mixer.report_all(second, [large, -large]) fails :regret_too_large
+
+  _ = mixer.choose(0)
+  expect regrets_of(mixer) == ["{large / 2}.000000", "{-large / 2}.000000"]
+  mixer.report_all(second, [large, -large])
+  expect regrets_of(mixer) == ["{large}.000000", "{-large}.000000"]
+}

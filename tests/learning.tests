@@ -90,3 +90,24 @@ fn average_after_bets(delay: Int, seed: Int) -> List<regret.Share> {
 test "the better action is favored when lone payoffs are far from zero" {
   expect average_after_bets(delay: each(0, 50), seed: each(1..=20))[1] > 900_000
 }
+
+// The rival plays rock for 100,000 rounds, and then scissors. Returns how many more rounds it takes
+// for rock to have over 800,000 shares, or none if 49,000 aren't enough.
+fn rounds_to_answer(half_life: Int?) -> Int? {
+  var rng = random.new(1), mixer = Mixer<Int>.new([0, 1, 2], floor: 0, id: 1, half_life)
+  for _ in 0..100_000 {
+    mixer.report_all(mixer.choose(rng.below(total_shares)), [0, 1, -1])
+  }
+
+  for round in 1..=49_000 {
+    mixer.report_all(mixer.choose(rng.below(total_shares)), [1, -1, 0])
+    if mixer.current_odds()[0] > 800_000 { return round }
+  }
+
+  none
+}
+
+test "with a half-life, a rival who drops a long habit is soon answered" {
+  expect rounds_to_answer(half_life: 1000) is some(rounds) and rounds <= 1100
+  expect rounds_to_answer(half_life: none) is none
+}
