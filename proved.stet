@@ -114,7 +114,7 @@ fn pay_late<Action: Key + Copy + Owned>(
   spec made = mixer.remembered(choice)
   prove made is some(decision) and heard.has_mean(decision.baseline)
   prove made is some(decision)
-    and if decision.baseline is some(mean) { mean == mean_of(heard.sum, heard.count) }
+    and if decision.baseline is some(mean) { mean == mean_of(heard.sum(), heard.count) }
 
   for change in between {
     invariant mixer.actions == (old mixer).actions and choice.number < mixer.choice_count
@@ -129,7 +129,7 @@ fn pay_late<Action: Key + Copy + Owned>(
   mixer.report_payoff(choice, payoff)
   after = mixer.regrets()
   spec baseline = if heard.count > 0 {
-    mean_of(heard.sum, heard.count)
+    mean_of(heard.sum(), heard.count)
   } else {
     (mixer.tally().first else 0) * total_shares
   }
@@ -149,7 +149,7 @@ fn pay_late<Action: Key + Copy + Owned>(
 }
 
 // In millionths, rounded down.
-spec fn mean_of(sum: Int, count: Int) -> Int { (sum * total_shares).floor_div(max(count, 1)) }
+spec fn mean_of(sum: Int, count: Int) -> Int { sum.floor_div(max(count, 1)) }
 
 // Adding the same amount to every payoff changes no choice, no regret and no odds, nor which calls
 // are refused. That's for as long as each payoff is still an Int.

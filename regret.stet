@@ -59,7 +59,9 @@ pub type Mixer<Action: Key + Copy + Owned> {
   claim every pub method except [choose] {
     @played == old @played and @choice_count == old @choice_count
   }
-  claim every pub method except [report_payoff] { identical(@lone_payoffs, old @lone_payoffs) }
+  claim every pub method except [choose, report_payoff] {
+    identical(@lone_payoffs, old @lone_payoffs)
+  }
 
 // `floor` is the exploration floor: the shares that each available action gets whatever its regret.
 // `id` has to differ from that of every other mixer whose choices could reach this one, including
@@ -177,15 +179,22 @@ pub fn Mixer.choose(edit self, roll: Roll, unavailable: [Action] = []) -> Choice
     @pending.get(result) is some(made)
       and made.shares == (old self).current_odds(unavailable)
       and made.available == @allowed(unavailable)
-      and @lone_payoffs.has_mean(made.baseline)
+      and (old @lone_payoffs).has_mean(made.baseline)
       and result.action == @actions[odds.draw(made.shares, roll)] == @actions[made.chosen]
       and every i, sum in @played { sum == (old @played)[i] + made.shares[i] }
   }
 
+  // A halving never moves the baseline.
+  claim @lone_payoffs.mean() == (old @lone_payoffs).mean()
+
   claim if succeeds { @keeps_others(old self, result) }
-  claim if succeeds and not @has_just_halved() { @regret == old @regret }
+  claim if succeeds and not @has_just_halved() {
+    @regret == old @regret and identical(@lone_payoffs, old @lone_payoffs)
+  }
+
   claim if succeeds and @has_just_halved() {
-    every i, regret in @regret { regret == (old @regret)[i] / 2 }
+    @lone_payoffs.is_half_of(old @lone_payoffs)
+      and every i, regret in @regret { regret == (old @regret)[i] / 2 }
   }
 
   available = @availability(unavailable)
@@ -339,6 +348,7 @@ fn Mixer.check_own(self, choice: Choice<Action>) fails Problem {
 
 fn Mixer.halve(edit self) {
   for edit regret in @regret { regret /= 2 }
+  @lone_payoffs.halve()
 }
 
 fn Mixer.settle(edit self, choice: Choice<Action>, take gains: List<Gain>) fails Problem {

@@ -6,19 +6,38 @@ import ./odds { total_shares }
 pub type Baseline = i128
   where i128(Int.min_value()) * total_shares <= it <= i128(Int.max_value()) * total_shares
 
-// The lone payoffs that a mixer has accepted. The sum has room for 2^56 of the largest Ints.
-pub type Tally { pub readonly first: Int?, pub readonly count: Size, pub readonly sum: i128 }
-  claim (@first is none) == (@count == 0)
-  claim @count * Int.min_value() <= @sum <= @count * Int.max_value()
+type Fraction = Int where 0 <= it < total_shares
 
-pub fn Tally.new() -> Tally { Tally { first: none, count: 0, sum: 0 } }
+// The lone payoffs in a mixer's mean. A halving leaves payoffs that aren't whole, and their sum in
+// millionths might not fit, so it's kept in two parts. That has room for 2^56 of the largest Ints.
+pub type Tally {
+  pub readonly first: Int?,
+  pub readonly count: Size,
+  whole: i128,
+  millionths: Fraction,
+}
+  claim (@first is none) == (@count == 0)
+  claim @count * Int.min_value() * total_shares <= @sum() <= @count * Int.max_value() * total_shares
+
+pub fn Tally.new() -> Tally { Tally { first: none, count: 0, whole: 0, millionths: 0 } }
 
 pub fn Tally.add(edit self, payoff: Int) {
   claim @is_one_more(old self, payoff)
 
   @first = @first else payoff
   @count += 1
-  @sum += payoff
+  @whole += payoff
+}
+
+// Replaces the payoffs by half as many, rounded up, each equal to their mean.
+pub fn Tally.halve(edit self) {
+  claim @is_half_of(old self)
+
+  mean = @mean() else return
+  @count = @count.ceil_div(2)
+  fractions = mean.floor_mod(total_shares) * @count
+  @whole = mean.floor_div(total_shares) * @count + fractions / total_shares
+  @millionths = Int(fractions % total_shares)
 }
 
 pub fn Tally.mean(self) -> Baseline? {
@@ -27,17 +46,27 @@ pub fn Tally.mean(self) -> Baseline? {
   if @count == 0 { return none }
 
   // The sum in millionths might not fit, so the whole part is divided out first.
-  @sum.floor_div(@count) * total_shares + @sum.floor_mod(@count) * total_shares / @count
+  left = @whole.floor_mod(@count) * total_shares + @millionths
+  @whole.floor_div(@count) * total_shares + left / @count
 }
+
+// In millionths.
+pub spec fn Tally.sum(self) -> Int { @whole * total_shares + @millionths }
 
 pub spec fn Tally.is_one_more(self, before: Tally, payoff: Int) -> Bool {
   @first == (before.first else payoff)
     and @count == before.count + 1
-    and @sum == before.sum + payoff
+    and @sum() == before.sum() + payoff * total_shares
+}
+
+pub spec fn Tally.is_half_of(self, before: Tally) -> Bool {
+  @first == before.first
+    and @count == (before.count + 1) / 2
+    and @sum() == @count * before.sum().floor_div(max(before.count, 1))
 }
 
 // Whether this is the mean, rounded down to a millionth, or is none because there's no payoff yet.
 pub spec fn Tally.has_mean(self, mean: Baseline?) -> Bool {
   millionths = mean else return @count == 0
-  millionths * @count <= @sum * total_shares < (millionths + 1) * @count
+  millionths * @count <= @sum() < (millionths + 1) * @count
 }

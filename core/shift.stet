@@ -14,7 +14,7 @@ pub spec fn of_baseline(shifted: Baseline?, plain: Baseline?, amount: Int) -> Bo
 
 pub spec fn of_tally(shifted: Tally, plain: Tally, amount: Int) -> Bool {
   shifted.count == plain.count
-    and shifted.sum == plain.sum + amount * plain.count
+    and shifted.sum() == plain.sum() + amount * total_shares * plain.count
     and if plain.first is some(first) { shifted.first is some(moved) and moved == first + amount }
 }
 

@@ -107,3 +107,45 @@ test "a report that was too large is accepted once it has faded enough" {
   mixer.report_all(second, [large, -large])
   expect regrets_of(mixer) == ["{large}.000000", "{-large}.000000"]
 }
+
+test "a halving leaves the baseline where it is, and later payoffs move it more" {
+  shift = each(0, -100, 9_000_000_000_000_000_000, -9_000_000_000_000_000_000)
+  var mixer = new_mixer(4)
+  for payoff in [10, 14, 13] { mixer.report_payoff(mixer.choose(0), payoff + shift) }
+  expect regrets_of(mixer) == ["4.010101", "-5.000000"]
+
+  // The baseline is 12.333333.
+  fourth = mixer.choose(0)
+  expect regrets_of(mixer) == ["2.005050", "-2.500000"]
+  mixer.report_payoff(fourth, 20 + shift)
+  expect regrets_of(mixer) == ["2.043770", "-6.333333"]
+
+  // It's now 14.888888, the mean of 20 and two payoffs of 12.333333.
+  mixer.report_payoff(mixer.choose(0), 12 + shift)
+  expect regrets_of(mixer) == ["2.014590", "-3.444445"]
+}
+
+test "a lone payoff joins the mean in full, however late" {
+  var mixer = new_mixer(1)
+  oldest = mixer.choose(0)
+  mixer.report_payoff(mixer.choose(0), 0)
+  for _ in 0..200 { mixer.abandon(mixer.choose(0)) }
+  mixer.report_payoff(oldest, 100)
+  expect regrets_of(mixer) == ["0.000000", "0.000000"]
+
+  // This is 2 above the baseline, and has been halved once.
+  mixer.report_payoff(mixer.choose(0), 52)
+  expect regrets_of(mixer) == ["1.000000", "-1.000000"]
+}
+
+test "a choice made before any lone payoff is measured from the first, even after halvings" {
+  var mixer = new_mixer(3)
+  choices = List.filled_by(4, _ => mixer.choose(0))
+  mixer.report_payoff(choices[3], 10)
+  mixer.report_payoff(choices[2], 30)
+  for _ in 0..2 { mixer.abandon(mixer.choose(0)) }
+  expect regrets_of(mixer) == ["5.000000", "-5.000000"]
+
+  mixer.report_payoff(choices[0], 14)
+  expect regrets_of(mixer) == ["6.000000", "-6.000000"]
+}

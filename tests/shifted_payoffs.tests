@@ -3,6 +3,7 @@
 import regret { Choice, Mixer, Problem, Roll }
 
 type Floor = Int where 0 <= it <= 333_333
+type ShortHalfLife = Int where 1 <= it <= 8
 
 // A step's u8 picks one of the choices so far, whether or not it has been settled.
 type Step = choose(Roll, Size?) | received(u8, Int) | all_paid(u8, [Int; 3]) | abandoned(u8)
@@ -44,8 +45,9 @@ fn Step.can_shift(self, shift: Int) -> Bool {
   }
 }
 
-test "adding an amount to every payoff changes nothing" (floor: Floor, shift: Int, steps: [Step]) {
-  var plain = Mixer<Int>.new([0, 1, 2], floor, id: 1), plain_choices = List<Choice<Int>>()
+fn compare(floor: Floor, half_life: Int?, shift: Int, steps: [Step]) {
+  var plain = Mixer<Int>.new([0, 1, 2], floor, id: 1, half_life)
+  var plain_choices = List<Choice<Int>>()
   for roll in [0, 500_000, 999_999] { plain_choices.push(plain.choose(roll)) }
 
   var shifted = copy plain, shifted_choices = copy plain_choices
@@ -56,4 +58,14 @@ test "adding an amount to every payoff changes nothing" (floor: Floor, shift: In
     expect shifted.current_odds() == plain.current_odds()
     expect shifted.average_odds() == plain.average_odds()
   }
+}
+
+test "adding an amount to every payoff changes nothing" (
+  floor: Floor,
+  half_life: ShortHalfLife,
+  shift: Int,
+  steps: [Step],
+) {
+  compare(floor, none, shift, steps)
+  compare(floor, half_life, shift, steps)
 }
