@@ -39,14 +39,19 @@ pub type Mixer<Action: Key + Copy + Owned> {
   pub readonly half_life: HalfLife?,
   regret: List<Score>,  // In millionths of a payoff.
   played: List<Score>,  // The sum of the shares that each choice was made with.
+  recent: List<Score>,  // The same sum, but halved at each halving.
   pub readonly choice_count: Size,
   pending: Map<Choice<Action>, Decision>,
   lone_payoffs: Tally,
 }
   claim 1 <= @actions.size <= total_shares and @floor * @actions.size <= total_shares
   claim every i, action in @actions { not @actions[..i].has(action) }
-  claim @regret.size == @actions.size and @played.size == @actions.size
+  claim @regret.size == @actions.size
+    and @played.size == @actions.size
+    and @recent.size == @actions.size
   claim every sum in @played { 0 <= sum <= @choice_count * total_shares }
+  claim every i, sum in @recent { 0 <= sum <= @played[i] }
+  claim if @half_life is none { @recent == @played }
   claim every choice, made in @pending {
     choice.mixer_id == @id and choice.number < @choice_count and made.shares.size == @actions.size
   }
@@ -57,7 +62,7 @@ pub type Mixer<Action: Key + Copy + Owned> {
       and @half_life == old @half_life
   }
   claim every pub method except [choose] {
-    @played == old @played and @choice_count == old @choice_count
+    @played == old @played and @recent == old @recent and @choice_count == old @choice_count
   }
   claim every pub method except [choose, report_payoff] {
     identical(@lone_payoffs, old @lone_payoffs)
@@ -105,6 +110,7 @@ pub fn Mixer.new(actions: [Action], floor: Share, id: Int, half_life: Int? = non
     half_life,
     regret: zeros,
     played: zeros,
+    recent: zeros,
     choice_count: 0,
     pending: Map(),
     lone_payoffs: Tally.new(),
@@ -159,6 +165,24 @@ pub fn Mixer.average_odds(self, unavailable: [Action] = []) -> List<Share> fails
   odds.from_scores(@played, @availability(unavailable), 0)
 }
 
+// Like the average, but old choices count for half as much after each halving, so these odds follow
+// a game that changes. While it stays the same, the average is harder to exploit.
+pub fn Mixer.recent_odds(self, unavailable: [Action] = []) -> List<Share> fails Problem {
+  claim succeeds == @leaves_a_choice(unavailable)
+  claim if succeeds {
+    result.size == @actions.size and result.sum() == total_shares
+  }
+
+  claim if succeeds { odds.is_matched(result, @recent, @allowed(unavailable), 0) }
+  claim if succeeds {
+    every i, share in result { not unavailable.has(@actions[i]) or share == 0 }
+  }
+
+  claim if succeeds and @half_life is none { result == @average_odds(unavailable) }
+
+  odds.from_scores(@recent, @availability(unavailable), 0)
+}
+
 // Draws an action from the current odds. The roll has to be uniformly random, as
 // `rng.below(total_shares)` is, and hidden from the rival.
 pub fn Mixer.choose(edit self, roll: Roll, unavailable: [Action] = []) -> Choice<Action>
@@ -184,6 +208,13 @@ pub fn Mixer.choose(edit self, roll: Roll, unavailable: [Action] = []) -> Choice
       and every i, sum in @played { sum == (old @played)[i] + made.shares[i] }
   }
 
+  claim if succeeds {
+    @pending.get(result) is some(made) and every i, sum in @recent {
+      added = (old @recent)[i] + made.shares[i]
+      sum == if @has_just_halved() { added / 2 } else { added }
+    }
+  }
+
   // A halving never moves the baseline.
   claim @lone_payoffs.mean() == (old @lone_payoffs).mean()
 
@@ -202,7 +233,11 @@ pub fn Mixer.choose(edit self, roll: Roll, unavailable: [Action] = []) -> Choice
   made = Decision.new(shares, available, @lone_payoffs.mean(), roll)
   choice = Choice { mixer_id: @id, number: @choice_count, action: @actions[made.chosen] }
   @choice_count += 1
-  for i, share in made.shares { @played[i] += share }
+  for i, share in made.shares {
+    @played[i] += share
+    @recent[i] += share
+  }
+
   @pending[choice] = made
   if fading.is_due(@half_life, @choice_count) { @halve() }
   choice
@@ -348,6 +383,7 @@ fn Mixer.check_own(self, choice: Choice<Action>) fails Problem {
 
 fn Mixer.halve(edit self) {
   for edit regret in @regret { regret /= 2 }
+  for edit sum in @recent { sum /= 2 }
   @lone_payoffs.halve()
 }
 
@@ -422,6 +458,7 @@ internal spec fn Mixer.is_shifted(self, plain: Mixer<Action>, amount: Int) -> Bo
     and @half_life == plain.half_life
     and @regret == plain.regret
     and @played == plain.played
+    and @recent == plain.recent
     and @choice_count == plain.choice_count
     and shift.of_tally(@lone_payoffs, plain.lone_payoffs, amount)
     and every choice: Choice<Action> {

@@ -29,6 +29,8 @@ test "a halving follows any choice that's due, and rounds every regret toward 0"
   mixer.abandon(mixer.choose(0, [:c]))
   expect regrets_of(mixer) == ["0.333333", "-0.166666", "-0.166666"]
   expect mixer.average_odds() == [661_666, 171_667, 166_667]
+  expect mixer.recent_odds() == [661_666, 171_666, 166_668]
+  expect mixer.recent_odds([:a]) == [0, 507_387, 492_613]
 }
 
 // Makes three choices, each with a full report, and expects the regrets along the way.
@@ -51,6 +53,7 @@ test "the halving just after a choice halves what its report adds" {
   mixer = after_three_rounds()
   expect regrets_of(mixer) == ["2.245000", "-1.755000"]
   expect mixer.average_odds() == [663_333, 336_667]
+  expect mixer.recent_odds() == [622_500, 377_500]
 }
 
 test "without a half-life, nothing fades" {
@@ -58,6 +61,7 @@ test "without a half-life, nothing fades" {
   for payoffs in [[1, 0], [0, 1], [4, 0]] { mixer.report_all(mixer.choose(0), payoffs) }
   expect regrets_of(mixer) == ["2.490000", "-1.510000"]
   expect mixer.average_odds() == [663_333, 336_667]
+  expect mixer.recent_odds() == [663_333, 336_667]
 }
 
 test "a late report fades by the age of its own choice" {
@@ -148,4 +152,19 @@ test "a choice made before any lone payoff is measured from the first, even afte
 
   mixer.report_payoff(choices[0], 14)
   expect regrets_of(mixer) == ["6.000000", "-6.000000"]
+}
+
+test "the recent odds are even where the available actions' sums have faded to 0" {
+  var mixer = Mixer<Action>.new(Action.all, floor: 0, id: 1, half_life: 1)
+  expect mixer.recent_odds() == [333_333, 333_333, 333_334]
+
+  // The sum for b is 500,000 after its choice, and 18 more halvings leave 1.
+  _ = mixer.choose(0, [:a, :c])
+  for _ in 0..18 { _ = mixer.choose(0, [:b, :c]) }
+  expect mixer.recent_odds([:a]) == [0, 1_000_000, 0]
+
+  _ = mixer.choose(0, [:b, :c])
+  expect mixer.recent_odds([:a]) == [0, 500_000, 500_000]
+  expect mixer.average_odds([:a]) == [0, 1_000_000, 0]
+  expect mixer.recent_odds(Action.all) fails :nothing_available
 }

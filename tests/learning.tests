@@ -72,9 +72,8 @@ test "a rival who always sees the odds and plays the best reply causes little re
 
 // The first action wins 30% of the time and the second 70%. A win pays 101 and a loss 99, and each
 // payoff comes `delay` rounds late.
-fn average_after_bets(delay: Int, seed: Int) -> List<regret.Share> {
+fn bet(edit mixer: Mixer<Int>, delay: Int, seed: Int) {
   var rng = random.new(seed), waiting = Deque<(Choice<Int>, Int)>()
-  var mixer = Mixer<Int>.new([0, 1], floor: 25_000, id: 1)
   for _ in 0..20_000 {
     choice = mixer.choose(rng.below(total_shares))
     is_win = rng.below(100) < [30, 70][choice.action]
@@ -83,12 +82,20 @@ fn average_after_bets(delay: Int, seed: Int) -> List<regret.Share> {
       mixer.report_payoff(earlier, payoff)
     }
   }
-
-  mixer.average_odds()
 }
 
 test "the better action is favored when lone payoffs are far from zero" {
-  expect average_after_bets(delay: each(0, 50), seed: each(1..=20))[1] > 900_000
+  var mixer = Mixer<Int>.new([0, 1], floor: 25_000, id: 1)
+  bet(edit mixer, delay: each(0, 50), seed: each(1..=20))
+  expect mixer.average_odds()[1] > 900_000
+}
+
+test "with a half-life, the better action is favored even after a wild first payoff" {
+  seed = each(1..=20)
+  var mixer = Mixer<Int>.new([0, 1], floor: 25_000, id: 1, half_life: 1000)
+  mixer.report_payoff(mixer.choose(random.new(-seed).below(total_shares)), 100_000)
+  bet(edit mixer, delay: each(0, 50), seed)
+  expect mixer.recent_odds()[1] > 900_000
 }
 
 // The rival plays rock for 100,000 rounds, and then scissors. Returns how many more rounds it takes

@@ -57,6 +57,7 @@ fn compare(floor: Floor, half_life: Int?, shift: Int, steps: [Step]) {
     expect shifted.regrets() == plain.regrets() and shifted_choices == plain_choices
     expect shifted.current_odds() == plain.current_odds()
     expect shifted.average_odds() == plain.average_odds()
+    expect shifted.recent_odds() == plain.recent_odds()
   }
 }
 
