@@ -26,6 +26,9 @@ pub type WorstCase = game.WorstCase
 pub type Exploitability = game.Exploitability
 pub type Problem = problem.Problem
 
+// The odds that `worst_case` or `exploitability` is asked about.
+pub type Judged = average | recent
+
 // The action to play. Hand it back to the mixer that made it when its payoff is known. Each mixer
 // numbers its choices from 0.
 pub data Choice<Action: Key + Copy + Owned> { mixer_id: Int, number: Size, action: Action }
@@ -325,35 +328,50 @@ pub fn Mixer.regrets(self) -> List<Amount> {
   @regret.map(millionths => Amount { millionths })
 }
 
-// The rival's best reply to the average odds, and what they earn against it. `payoffs[i][j]` is
-// what action i is paid when the rival plays j.
-pub fn Mixer.worst_case(self, payoffs: [List<Int>], unavailable: [Action] = []) -> WorstCase
-    fails Problem {
+// The rival's best reply to the average or the recent odds, and what they earn against it.
+// `payoffs[i][j]` is what action i is paid when the rival plays j.
+pub fn Mixer.worst_case(
+  self,
+  payoffs: [List<Int>],
+  unavailable: [Action] = [],
+  judged: Judged = :average,
+) -> WorstCase fails Problem {
   claim succeeds == (@fits(payoffs) and @leaves_a_choice(unavailable))
-  claim if succeeds { game.is_worst(result, @average_odds(unavailable), payoffs) }
+  claim if succeeds and judged is :average {
+    game.is_worst(result, @average_odds(unavailable), payoffs)
+  }
+
+  claim if succeeds and judged is :recent {
+    game.is_worst(result, @recent_odds(unavailable), payoffs)
+  }
 
   if not @fits(payoffs) { fail :wrong_table_shape }
-  game.worst_case(@average_odds(unavailable), payoffs)
+  game.worst_case(@odds_to_judge(judged, unavailable), payoffs)
 }
 
-// How much less the average odds earn against the rival's best reply than the best possible odds
+// How much less the judged odds earn against the rival's best reply than the best possible odds
 // of the available actions would. This solves the game, which is slow for a large table. To follow
 // the progress there, call it once, and then compare its `game_value` with `worst_case`.
 pub fn Mixer.exploitability(
   self,
   payoffs: [List<Int>],
   unavailable: [Action] = [],
+  judged: Judged = :average,
 ) -> Exploitability fails Problem {
   claim succeeds == (@fits(payoffs) and @leaves_a_choice(unavailable))
-  claim if succeeds {
+  claim if succeeds and judged is :average {
     game.is_worst(result.worst_case, @average_odds(unavailable), payoffs)
+  }
+
+  claim if succeeds and judged is :recent {
+    game.is_worst(result.worst_case, @recent_odds(unavailable), payoffs)
   }
 
   claim if succeeds {
     result.loss.millionths == result.game_value.millionths - result.worst_case.payoff.millionths
   }
 
-  // The loss is never understated: no odds at all could gain more than that on the average.
+  // The loss is never understated: no odds at all could gain more than that on the judged ones.
   claim if succeeds {
     reported = result.worst_case.payoff.millionths + result.loss.millionths
     result.loss.millionths >= 0 and not mix.can_beat(reported, @allowed(unavailable), payoffs)
@@ -365,7 +383,14 @@ pub fn Mixer.exploitability(
   }
 
   if not @fits(payoffs) { fail :wrong_table_shape }
-  game.exploitability(@average_odds(unavailable), @availability(unavailable), payoffs)
+  game.exploitability(@odds_to_judge(judged, unavailable), @availability(unavailable), payoffs)
+}
+
+fn Mixer.odds_to_judge(self, judged: Judged, unavailable: [Action]) -> List<Share> fails Problem {
+  match judged {
+    :average => @average_odds(unavailable)
+    :recent => @recent_odds(unavailable)
+  }
 }
 
 fn Mixer.fits(self, payoffs: [List<Int>]) -> Bool {

@@ -168,3 +168,12 @@ test "the recent odds are even where the available actions' sums have faded to 0
   expect mixer.average_odds([:a]) == [0, 1_000_000, 0]
   expect mixer.recent_odds(Action.all) fails :nothing_available
 }
+
+test "the average is judged, unless the caller asks for the recent odds" {
+  mixer = after_three_rounds()
+  table: List<List<Int>> = [[1, -1], [-1, 1]]
+  expect "{mixer.exploitability(table).loss}" == "0.326666"
+  expect "{mixer.worst_case(table).payoff}" == "-0.326666"
+  expect "{mixer.exploitability(table, judged: :recent).loss}" == "0.245000"
+  expect "{mixer.worst_case(table, judged: :recent).payoff}" == "-0.245000"
+}
