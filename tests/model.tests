@@ -5,6 +5,7 @@ import regret { Choice, Mixer, Roll, total_shares }
 const total: i128 = 1_000_000
 
 type Floor = Int where 0 <= it <= 250_000
+type ShortHalfLife = Int where 1 <= it <= 5
 
 // A step's u8 picks one of the choices so far, whether or not it has been settled.
 type Step = choose(Roll, [Bool; 4]) | settle(u8, Outcome)
@@ -14,32 +15,93 @@ data Round {
   odds: List<Int>,
   is_open: [Bool; 4],
   played: Int,
-  lone_count: Int,  // How many lone payoffs had been accepted when the choice was made.
+  baseline: i128?,
   outcome: Outcome? = none,
 }
 
-// `lone` is every lone payoff that has been accepted, in that order.
-fn baseline_for(round: Round, lone: [i128]) -> i128 {
-  if round.lone_count == 0 { return total * lone[0] }
-  (total * lone[..round.lone_count].sum()).floor_div(round.lone_count)
+// Everything that has happened, in order. The Int is a round's position in the history.
+type Event = chose(Int) | halving | settled(Int)
+
+// In millionths.
+fn first_lone_payoff(history: [Round], events: [Event]) -> i128 {
+  for event in events {
+    if event is :settled(at) and history[at].outcome is some(:received(payoff)) {
+      return total * payoff
+    }
+  }
+
+  panic("a lone payoff has been accepted")
 }
 
-fn regret_for(history: [Round], lone: [i128], action: Int) -> i128 {
-  var sum: i128 = 0
-  for round in history {
-    outcome = round.outcome else continue
-    if not round.is_open[action] { continue }
+// The mean of the lone payoffs, in millionths.
+fn baseline_after(history: [Round], events: [Event]) -> i128? {
+  var lone = List<i128>()
+  for event in events {
+    if event is :settled(at) and history[at].outcome is some(:received(payoff)) {
+      lone.push(total * payoff)
+    }
 
-    match outcome {
-      :received(payoff) => {
-        measured = total * payoff - baseline_for(round, lone)
-        if action == round.played { sum += total * measured / round.odds[action] }
-        sum -= measured
+    if event is :halving and mean_of(lone) is some(mean) {
+      lone = List.filled(lone.size - lone.size / 2, mean)
+    }
+  }
+
+  mean_of(lone)
+}
+
+fn mean_of(amounts: [i128]) -> i128? {
+  if amounts.is_empty() { none } else { amounts.sum().floor_div(amounts.size) }
+}
+
+// What a round's outcome adds to an action's regret, before it fades.
+fn gain_for(history: [Round], events: [Event], round: Round, action: Int) -> i128 {
+  outcome = round.outcome else return 0
+  if not round.is_open[action] { return 0 }
+
+  var sum: i128 = 0
+  match outcome {
+    :received(payoff) => {
+      measured = total * payoff - (round.baseline else first_lone_payoff(history, events))
+      if action == round.played { sum += total * measured / round.odds[action] }
+      sum -= measured
+    }
+    :all_paid(payoffs) => for other, share in round.odds {
+      sum += (i128(payoffs[action]) - payoffs[other]) * share
+    }
+    :abandoned => {}
+  }
+
+  sum
+}
+
+fn regret_for(history: [Round], events: [Event], action: Int) -> i128 {
+  var sum: i128 = 0
+  for now, event in events {
+    match event {
+      :chose(_) => {}
+      :halving => sum /= 2
+      :settled(at) => {
+        var gain = gain_for(history, events, history[at], action)
+        chosen = events.find(:chose(at)) else panic("a round begins with its choice")
+        for since in events[chosen..now] {
+          if since is :halving { gain /= 2 }
+        }
+
+        sum += gain
       }
-      :all_paid(payoffs) => for other, share in round.odds {
-        sum += (i128(payoffs[action]) - payoffs[other]) * share
-      }
-      :abandoned => {}
+    }
+  }
+
+  sum
+}
+
+fn recent_sum_for(history: [Round], events: [Event], action: Int) -> i128 {
+  var sum: i128 = 0
+  for event in events {
+    match event {
+      :chose(at) => sum += history[at].odds[action]
+      :halving => sum /= 2
+      :settled(_) => {}
     }
   }
 
@@ -68,8 +130,8 @@ fn odds_for(scores: [i128], is_open: [Bool; 4], floor: Int) -> List<Int> {
   })
 }
 
-fn regrets_for(history: [Round], lone: [i128]) -> List<i128> {
-  List<i128>.filled_by(4, action => regret_for(history, lone, action))
+fn regrets_for(history: [Round], events: [Event]) -> List<i128> {
+  List<i128>.filled_by(4, action => regret_for(history, events, action))
 }
 
 fn settle<Action: Key + Copy + Owned>(
@@ -85,9 +147,16 @@ fn settle<Action: Key + Copy + Owned>(
 }
 
 // The model knows the four actions only by their positions, and its odds don't depend on the id.
-fn compare<Action: Key + Copy + Owned>(actions: [Action], floor: Floor, id: Int, steps: [Step]) {
-  var mixer = Mixer<Action>.new(actions, floor, id)
-  var history = List<Round>(), lone = List<i128>(), choices = List<Choice<Action>>()
+fn compare<Action: Key + Copy + Owned>(
+  actions: [Action],
+  floor: Floor,
+  id: Int,
+  half_life: Int?,
+  steps: [Step],
+) {
+  var mixer = Mixer<Action>.new(actions, floor, id, half_life)
+  var history = List<Round>(), events = List<Event>(), choices = List<Choice<Action>>()
+  var since_halving = 0
   for step in steps {
     match step {
       :choose(roll, is_open) => {
@@ -98,16 +167,24 @@ fn compare<Action: Key + Copy + Owned>(actions: [Action], floor: Floor, id: Int,
           continue
         }
 
-        odds = odds_for(regrets_for(history, lone), is_open, floor)
+        odds = odds_for(regrets_for(history, events), is_open, floor)
         expect mixer.current_odds(closed).map(share => Int(share)) == odds
         played = [1, 2, 3, 4].count(end => odds[..end].sum() <= roll)
         choices.push(mixer.choose(roll, closed))
         expect choices.last()
           == Choice { mixer_id: id, number: history.size, action: actions[played] }
-        history.push(Round { odds, is_open, played, lone_count: lone.size })
+        history.push(Round { odds, is_open, played, baseline: baseline_after(history, events) })
+        events.push(:chose(history.size - 1))
+        since_halving += 1
+        if since_halving == half_life {
+          events.push(:halving)
+          since_halving = 0
+        }
 
         sums = List<i128>.filled_by(4, action => history.sum(round => round.odds[action]))
         expect mixer.average_odds(closed).map(share => Int(share)) == odds_for(sums, is_open, 0)
+        recent = List<i128>.filled_by(4, action => recent_sum_for(history, events, action))
+        expect mixer.recent_odds(closed).map(share => Int(share)) == odds_for(recent, is_open, 0)
       }
       :settle(pick, outcome) => {
         if choices.is_empty() { continue }
@@ -123,31 +200,52 @@ fn compare<Action: Key + Copy + Owned>(actions: [Action], floor: Floor, id: Int,
         if history[at].outcome is none {
           settle(edit mixer, choices[at], outcome)
           history[at].outcome = outcome
-          if outcome is :received(payoff) { lone.push(payoff) }
+          events.push(:settled(at))
         } else {
           expect settle(edit mixer, choices[at], outcome) fails :not_pending
         }
       }
     }
 
-    expect mixer.regrets().map(regret => regret.millionths) == regrets_for(history, lone)
+    expect mixer.regrets().map(regret => regret.millionths) == regrets_for(history, events)
     expect mixer.pending_count() == history.count(round => round.outcome is none)
     expect mixer.id == id and mixer.average_odds().sum() == total_shares
   }
 }
 
-test "a mixer agrees with its whole history" (floor: Floor, id: Int, steps: List<Step>) {
+test "a mixer agrees with its whole history" (
+  floor: Floor,
+  id: Int,
+  half_life: ShortHalfLife,
+  steps: List<Step>,
+) {
   // In the second list each action is another's position, and in the third none is a position.
   lists: List<List<Int>> = [[0, 1, 2, 3], [2, 0, 3, 1], [Int.max_value(), -1, 7, Int.min_value()]]
-  compare(each(lists), floor, id, steps)
+  compare(each(lists), floor, id, each(none, half_life), steps)
 }
 
-test "a mixer of texts agrees with its whole history" (floor: Floor, id: Int, steps: List<Step>) {
-  compare<Text>(["sell", "", "buy", "Sell"], floor, id, steps)
+test "a mixer of texts agrees with its whole history" (
+  floor: Floor,
+  id: Int,
+  half_life: ShortHalfLife,
+  steps: List<Step>,
+) {
+  compare<Text>(["sell", "", "buy", "Sell"], floor, id, each(none, half_life), steps)
 }
 
 type Order = hold | buy(Text, Int) | sell(Text, Int)
 
-test "a mixer of cases agrees with its whole history" (floor: Floor, id: Int, steps: List<Step>) {
-  compare<Order>([:sell("tin", 1), :buy("tin", 2), :hold, :buy("tin", 1)], floor, id, steps)
+test "a mixer of cases agrees with its whole history" (
+  floor: Floor,
+  id: Int,
+  half_life: ShortHalfLife,
+  steps: List<Step>,
+) {
+  compare<Order>(
+    [:sell("tin", 1), :buy("tin", 2), :hold, :buy("tin", 1)],
+    floor,
+    id,
+    each(none, half_life),
+    steps,
+  )
 }
