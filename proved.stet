@@ -4,8 +4,9 @@
 // of a mixer with each common kind of action. A rule about several calls is a function that makes
 // them.
 
+import ./core/fading
 import ./core/shift
-import ./regret { Choice, Mixer, Problem, Roll, Share, total_shares }
+import ./regret { Choice, Judged, Mixer, Problem, Roll, Share, total_shares }
 
 pub type Hand = rock | paper | scissors
 pub type Order = hold | buy(Lot) | sell(Lot)
@@ -23,9 +24,11 @@ pub data Session<Action: Key + Copy + Owned> {
   floor: Share,
   id: Int,
   other_id: Int,
+  half_life: Int?,
   changes: List<Change<Action>>,
   unavailable: List<Action>,
   table: List<List<Int>>,
+  judged: Judged,
   roll: Roll,
   payoff: Int,
   amount: Int,
@@ -37,15 +40,16 @@ pub fn play_with_hands(session: Session<Hand>) { play(session) }
 pub fn play_with_orders(session: Session<Order>) { play(session) }
 
 fn play<Action: Key + Copy + Owned>(session: Session<Action>) {
-  var mixer = Mixer<Action>.new(session.actions, session.floor, session.id)
+  var mixer = Mixer<Action>.new(session.actions, session.floor, session.id, session.half_life)
   for change in session.changes { apply(edit mixer, change) }
 
   _ = mixer.current_odds(session.unavailable)
   _ = mixer.average_odds(session.unavailable)
+  _ = mixer.recent_odds(session.unavailable)
   _ = mixer.regrets()
   _ = mixer.pending_count()
-  _ = mixer.worst_case(session.table, session.unavailable)
-  _ = mixer.exploitability(session.table, session.unavailable)
+  _ = mixer.worst_case(session.table, session.unavailable, session.judged)
+  _ = mixer.exploitability(session.table, session.unavailable, session.judged)
 
   _ = pay_late(edit mixer, session.roll, session.unavailable, session.changes, session.payoff)
   for first in session.changes {
@@ -54,7 +58,7 @@ fn play<Action: Key + Copy + Owned>(session: Session<Action>) {
 
   _ = ignores_a_shift(session, session.amount)
 
-  var other = Mixer<Action>.new(session.actions, session.floor, session.other_id)
+  var other = Mixer<Action>.new(session.actions, session.floor, session.other_id, session.half_life)
   for change in session.changes {
     _ = settles_a_stray(edit mixer, edit other, session.roll, session.unavailable, change)
   }
@@ -97,8 +101,8 @@ fn settles_twice<Action: Key + Copy + Owned>(
 }
 
 // Whatever happens in between, a payoff is measured from the mean just before the choice, and is
-// divided by the share that `current_odds` gave its action then. An action that was unavailable
-// then keeps its regret.
+// divided by the share that `current_odds` gave its action then. What it adds is halved once for
+// each halving since. An action that was unavailable then keeps its regret.
 fn pay_late<Action: Key + Copy + Owned>(
   edit mixer: Mixer<Action>,
   roll: Roll,
@@ -116,12 +120,15 @@ fn pay_late<Action: Key + Copy + Owned>(
   prove made is some(decision)
     and if decision.baseline is some(mean) { mean == mean_of(heard.sum(), heard.count) }
 
+  spec var age = if mixer.has_just_halved() { 1 } else { 0 }
   for change in between {
+    invariant mixer.half_life == (old mixer).half_life and age == mixer.halvings_since(choice)
     invariant mixer.actions == (old mixer).actions and choice.number < mixer.choice_count
     invariant identical(mixer.remembered(choice), made)
 
     if change.settled() != choice {
       apply(edit mixer, change) catch _ { continue }
+      spec age += if change is :choose(_, _) and mixer.has_just_halved() { 1 } else { 0 }
     }
   }
 
@@ -140,9 +147,9 @@ fn pay_late<Action: Key + Copy + Owned>(
       gain = after[i].millionths - before[i].millionths
       excess = payoff * total_shares - baseline
       if action == choice.action {
-        shares[i] > 0 and gain == excess * total_shares / shares[i] - excess
+        shares[i] > 0 and gain == fading.halved(excess * total_shares / shares[i] - excess, age)
       } else {
-        gain == if unavailable.has(action) { 0 } else { -excess }
+        gain == if unavailable.has(action) { 0 } else { fading.halved(-excess, age) }
       }
     },
   )
@@ -157,7 +164,7 @@ fn ignores_a_shift<Action: Key + Copy + Owned>(session: Session<Action>, amount:
     fails Problem {
   claim if succeeds { result }
 
-  var plain = Mixer<Action>.new(session.actions, session.floor, session.id)
+  var plain = Mixer<Action>.new(session.actions, session.floor, session.id, session.half_life)
   var shifted = copy plain
   for change in session.changes {
     invariant shifted.is_shifted(plain, amount)
@@ -178,6 +185,7 @@ fn ignores_a_shift<Action: Key + Copy + Owned>(session: Session<Action>, amount:
   shifted.regrets() == plain.regrets()
     and shifted.current_odds(session.unavailable) == plain.current_odds(session.unavailable)
     and shifted.average_odds(session.unavailable) == plain.average_odds(session.unavailable)
+    and shifted.recent_odds(session.unavailable) == plain.recent_odds(session.unavailable)
 }
 
 // Each of these makes one call of both mixers, and says whether the two calls ended alike.
@@ -194,8 +202,21 @@ fn choose_alike<Action: Key + Copy + Owned>(
   claim result and shifted.is_shifted(plain, amount)
 
   proof shift.moves_the_mean(shifted.tally(), plain.tally(), amount)
+  proof shift.survives_a_halving(shifted.tally(), plain.tally(), amount)
+  prove if shifted.leaves_a_choice(unavailable) {
+    shifted.current_odds(unavailable) == plain.current_odds(unavailable)
+  }
+
   ours: Choice<Action>? = shifted.choose(roll, unavailable) catch _ { none }
   theirs: Choice<Action>? = plain.choose(roll, unavailable) catch _ { none }
+  prove (ours is none) == (theirs is none)
+  prove shifted.has_just_halved() == plain.has_just_halved()
+  prove shift.of_tally(shifted.tally(), plain.tally(), amount)
+  prove if ours is some(a) and theirs is some(b) {
+    shift.of_decision(shifted.remembered(a), plain.remembered(b), amount)
+  }
+
+  prove ours == theirs
   ours == theirs
 }
 

@@ -407,6 +407,8 @@ fn Mixer.check_own(self, choice: Choice<Action>) fails Problem {
 }
 
 fn Mixer.halve(edit self) {
+  proved require @half_life is not none
+
   for edit regret in @regret { regret /= 2 }
   for edit sum in @recent { sum /= 2 }
   @lone_payoffs.halve()
@@ -415,11 +417,23 @@ fn Mixer.halve(edit self) {
 fn Mixer.settle(edit self, choice: Choice<Action>, take gains: List<Gain>) fails Problem {
   proved require gains.size == @actions.size and choice.number < @choice_count
 
-  age = fading.halvings(@half_life, @choice_count) - fading.halvings(@half_life, choice.number)
-  if age > 0 {
-    for edit gain in gains { gain = fading.fade(gain, age) }
+  spec times = (old self).halvings_since(choice)
+
+  claim if fails { identical(self, old self) }
+  claim succeeds == every i, before in old @regret {
+    (before + fading.halved((old gains)[i], times)).abs() <= odds.max_score
   }
 
+  claim if succeeds {
+    every i, after in @regret {
+      after == (old @regret)[i] + fading.halved((old gains)[i], times)
+    }
+  }
+
+  claim if succeeds { not @pending.has(choice) and @keeps_others(old self, choice) }
+
+  age = fading.halvings(@half_life, @choice_count) - fading.halvings(@half_life, choice.number)
+  fading.fade_all(edit gains, age)
   @regret = decision.add_gains(@regret, gains) else fail :regret_too_large
   _ = @pending.swap_remove(choice)
 }
@@ -447,17 +461,17 @@ spec fn Mixer.allowed(self, unavailable: [Action]) -> [Bool] {
   @actions.map(action => not unavailable.has(action))
 }
 
-spec fn Mixer.leaves_a_choice(self, unavailable: [Action]) -> Bool {
+internal spec fn Mixer.leaves_a_choice(self, unavailable: [Action]) -> Bool {
   (every action in unavailable { @actions.has(action) })
     and any action in @actions { not unavailable.has(action) }
 }
 
-spec fn Mixer.has_just_halved(self) -> Bool {
+internal spec fn Mixer.has_just_halved(self) -> Bool {
   @half_life is some(period) and @choice_count % period == 0
 }
 
 // This includes one that came just after the choice, since its number counts those before it.
-spec fn Mixer.halvings_since(self, choice: Choice<Action>) -> Int {
+internal spec fn Mixer.halvings_since(self, choice: Choice<Action>) -> Int {
   period = @half_life else return 0
   @choice_count / period - choice.number / period
 }

@@ -32,6 +32,7 @@ pub fn Tally.add(edit self, payoff: Int) {
 // Replaces the payoffs by half as many, rounded up, each equal to their mean.
 pub fn Tally.halve(edit self) {
   claim @is_half_of(old self)
+  claim @mean() == (old self).mean()
 
   mean = @mean() else return
   @count = @count.ceil_div(2)

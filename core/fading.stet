@@ -15,8 +15,17 @@ pub fn halvings(half_life: HalfLife?, choice_count: Size) -> Size {
   if half_life is some(period) { choice_count / period } else { 0 }
 }
 
-// Halves a gain so many times. Any gain reaches 0 within 111, however old its choice is.
-pub fn fade(gain: Gain, times: Size) -> Gain {
+// Halves each gain so many times.
+pub fn fade_all(edit gains: List<Gain>, times: Size) {
+  claim gains.size == (old gains).size
+  claim every i, gain in gains { gain == halved((old gains)[i], times) }
+
+  if times == 0 { return }
+  for edit gain in gains { gain = fade(gain, times) }
+}
+
+// Any gain reaches 0 within 111 halvings, so this is quick however old its choice is.
+fn fade(gain: Gain, times: Size) -> Gain {
   claim result == halved(gain, times)
 
   var left = gain
@@ -29,5 +38,8 @@ pub fn fade(gain: Gain, times: Size) -> Gain {
 }
 
 pub spec fn halved(amount: Int, times: Int) -> Int {
+  // Fading never makes a gain larger, or turns it into a loss.
+  claim min(amount, 0) <= result <= max(amount, 0)
+
   if times <= 0 { amount } else { halved(amount, times - 1) / 2 }
 }

@@ -41,6 +41,21 @@ pub proof fn moves_the_mean(shifted: Tally, plain: Tally, amount: Int) {
   }
 }
 
+pub proof fn survives_a_halving(shifted: Tally, plain: Tally, amount: Int) {
+  require of_tally(shifted, plain, amount)
+
+  claim every moved: Tally {
+    every halved: Tally {
+      if moved.is_half_of(shifted) and halved.is_half_of(plain) { of_tally(moved, halved, amount) }
+    }
+  }
+
+  prove if plain.count > 0 {
+    shifted.sum().floor_div(plain.count)
+      == plain.sum().floor_div(plain.count) + amount * total_shares
+  }
+}
+
 pub proof fn keeps_estimated_gains(
   shifted: Decision?,
   plain: Decision?,
