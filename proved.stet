@@ -213,6 +213,13 @@ fn choose_alike<Action: Key + Copy + Owned>(
   prove shifted.has_just_halved() == plain.has_just_halved()
   prove shift.of_tally(shifted.tally(), plain.tally(), amount)
   prove if ours is some(a) and theirs is some(b) {
+    shifted.remembered(a) is some(moved)
+      and plain.remembered(b) is some(made)
+      and moved.shares == made.shares
+      and moved.available == made.available
+  }
+
+  prove if ours is some(a) and theirs is some(b) {
     shift.of_decision(shifted.remembered(a), plain.remembered(b), amount)
   }
 
