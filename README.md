@@ -43,39 +43,63 @@ Odds are lists of whole-number shares, in the order of the actions, that add up 
 
 | Call | What it does |
 |-|-|
-| `Mixer<Action>.new(actions, floor, id)` | Starts with no regret. Each available action always gets at least `floor` shares. The `id` is any Int, and has no effect on the odds. |
+| `Mixer<Action>.new(actions, floor, id, half_life)` | Starts with no regret. Each available action always gets at least `floor` shares. The `id` is any Int, and has no effect on the odds. The `half_life` is optional, and lets old rounds fade (see below). |
 | `choose(roll)` | Draws an action, given a random number from 0 to 999,999. It returns a `Choice`, whose `action` is the one to play, and whose `mixer_id` is the mixer's `id`. |
 | `report_payoff(choice, payoff)` | Learns from the payoff that was received. This *lone* payoff is measured from a *baseline*, the mean of the lone payoffs accepted before the choice was made. The first one only sets the baseline. |
 | `report_all(choice, payoffs)` | Learns from what every action would have paid, which is much quicker. |
 | `abandon(choice)` | Stops waiting for a payoff. |
 | `current_odds()`, `average_odds()` | The odds for the next choice, and the average over the choices so far. |
+| `recent_odds()` | The average with old choices faded. Without a half-life it's the same as the average. |
 | `regrets()`, `pending_count()` | Each action's regret, and how many choices await a payoff. |
 | `worst_case(table)` | The rival's best reply to the average odds, and what they earn against it. |
 | `exploitability(table)` | The same, with the `game_value` that the best possible odds are sure of, and the `loss` by which the average falls short of it. |
 
-`choose`, both kinds of odds and the last two calls take an optional list of the actions that are unavailable, as in `mixer.choose(roll, unavailable: [:rock])`. Regrets and earnings are `Amount`s, which print, and have `millionths` and `to_float()`. A refused call fails with a `Problem` (core/problem.stet).
+`choose`, all three kinds of odds and the last two calls take an optional list of the actions that are unavailable, as in `mixer.choose(roll, unavailable: [:rock])`. The last two judge the average unless you ask for the recent odds, as in `mixer.exploitability(table, judged: :recent)`. Regrets and earnings are `Amount`s, which print, and have `millionths` and `to_float()`. A refused call fails with a `Problem` (core/problem.stet).
 
 - **Payoffs may come late, and in any order.** Keep the `Choice`, and give it back to the mixer that made it. A pending choice takes memory until it's reported or abandoned.
 - **Give each mixer an id of its own, and a new one after a restart.** Reporting or abandoning a choice with another id is refused with `:another_mixer`, before any other reason. But two mixers with the same id can't be told apart, so one may count the other's payoff, at the wrong odds. That includes a copy of a mixer. Draw the id at random, as above, or take it from a counter that's saved before it's used. A constant or a number from a fixed seed comes back after a restart, so it only suits a mixer whose choices never outlive it.
 - **With `report_payoff`, set a floor,** such as 5% of the total split among the actions, or an action that starts badly may never be tried again. With `report_all`, a floor of 0 is fine.
-- **The baseline never forgets.** One wild lone payoff stays in the mean, and can mislead the mixer for many rounds. After a first payoff of 100,000, with the rest 99 or 101, it still favored the worse action after 20,000 rounds in 44 of 100 runs.
+- **Without a half-life, the baseline never forgets.** One wild lone payoff stays in the mean, and can mislead the mixer for many rounds. After a first payoff of 100,000, with the rest 99 or 101, it still favored the worse action after 20,000 rounds in 44 of 100 runs. With a half-life of 1,000, the better action had over 97% of the recent odds by then in each of 2,000 runs.
 - **The average becomes hard to exploit when the rival adapts well,** as another mixer does. Against a rival with a habit, the mixer punishes the habit, and its average is then exploitable too. There's one average over all rounds, so with some actions left out it may stay exploitable as well.
 - **Speed.** In bench/main.stet, a round takes about 0.2 µs with 3 actions, and 4 µs with 100. `exploitability` solves the game exactly, which for a random table of payoffs up to 1,000 takes 50 ms at 50 by 50, 3 s at 100 by 100 and 85 s at 200 by 200, and longer with larger payoffs. It's much quicker if one side has few actions (0.1 s at 30,000 by 2), or if neither needs to mix (0.2 s at 1,000 by 1,000). `worst_case` only reads the table once.
 
 NOTES.md has the finer rules.
 
+## Picking a half-life
+
+If the rival or the game may change, give the mixer a half-life, as in `Mixer<Hand>.new(Hand.all, floor: 10_000, id, half_life: 1000)`. It's a number of choices, from 1 up, and can be read as `mixer.half_life`. Each time that many more have been made, there's a *halving* of the regrets, the weight of the baseline's old payoffs, and the sums behind the recent odds. A late report is halved once for each halving since its choice. The average never fades.
+
+**Pick about as many rounds as you can afford to lose after a change.** After 100,000 rounds of rock, a mixer with full reports needs 50,000 rounds to answer scissors. With a half-life of 1,000 it needs under 1,100. A shorter one reacts sooner, but its recent play is easier to exploit:
+
+| Half-life | Won from a changing rival | Loss of the recent odds | Loss of the average | Loss of the average if the learner fades too |
+|-|-|-|-|-|
+| 10 | 0.993 (0.927) | 0.591 (0.704) | 0.002 (0.002) | 0.085 (0.094) |
+| 100 | 0.976 (0.917) | 0.323 (0.355) | 0.002 (0.003) | 0.036 (0.054) |
+| 1,000 | 0.771 (0.724) | 0.058 (0.104) | 0.003 (0.003) | 0.011 (0.017) |
+| 10,000 | 0.266 (0.250) | 0.014 (0.019) | 0.003 (0.005) | 0.004 (0.006) |
+| None | 0.113 (0.107) | 0.004 (0.005) | 0.004 (0.005) | 0.004 (0.005) |
+
+These are payoffs a round, from bench/half_life.stet, and each is the mean of 50 matches of 100,000 rounds of rock, paper, scissors. The first figure is with full reports and no floor, and the one in parentheses with lone payoffs and a floor of 20,000.
+
+- The changing rival keeps to one hand for 5,000 rounds at a time, and 1 is the most that can be won.
+- The losses are the exploitability after a match with a steady learner, which is a mixer with full reports and no half-life. In the last column it has the same half-life as ours. In these matches rock's win counts double, and even odds would lose 0.333.
+
+Use the average while the game stays the same, and the recent odds once it has changed. **Keep the half-life well above the delay of your payoffs.** One that comes 10 half-lives late counts for a thousandth, and a mixer whose payoffs of 1 come 20 half-lives late learns nothing.
+
 ## What's proved
 
-- Current and average odds add up to exactly the total. An unavailable action gets no share, and is never chosen.
+- Current, average and recent odds add up to exactly the total. An unavailable action gets no share, and is never chosen.
 - In the current odds, every available action gets the floor, and the rest is in proportion to positive regret, to within one share. An action without positive regret gets only the floor while an available one has some.
 - A choice is drawn from the current odds, and each action is drawn by exactly as many rolls as it has shares.
-- A report changes the regrets by an amount that depends only on its payoffs, the chosen action, and the odds, baseline and available actions when the choice was made, whatever has happened since.
-- That baseline is the mean of the lone payoffs accepted by then, rounded down to a millionth, or if there were none, the first that's ever accepted. Nothing else joins the mean, and no report is refused for the size of their sum.
-- Adding the same amount to every payoff, in all of a mixer's reports, changes no regret, no odds and no choice, nor which calls are refused.
+- A report changes the regrets by an amount that depends only on its payoffs, the chosen action, and the odds, baseline and available actions when the choice was made, whatever has happened since, and is then halved once for each halving since. That never makes it larger or changes its sign, and only the halved amount can get a report refused for its size.
+- That baseline is the mean of the lone payoffs accepted by then, as any halvings left them, rounded down to a millionth, or if there were none, the first that's ever accepted. Each joins the mean in full, nothing else joins it, and no report is refused for the size of their sum.
+- With a half-life of H, a halving comes just after every H-th choice, and at no other time. It halves every regret and recent sum, and replaces the payoffs in the mean by half as many that equal it. It doesn't move the baseline, or touch the average or a pending choice.
+- Without a half-life nothing fades, and the recent odds equal the average.
+- Adding the same amount to every payoff, in all of a mixer's reports, changes no regret, no odds and no choice, nor which calls are refused, with any half-life or none.
 - A choice can be reported or abandoned only once, whatever calls come in between, and a refused call changes nothing.
 - A choice carries its mixer's id. A mixer with another id never counts or abandons it, and always refuses it as `:another_mixer`.
-- The average is in proportion to the sum of the odds that the choices were made with, to within one share.
-- The worst case is what the named reply pays against the average odds. No reply pays less, and it's the first of any that are as bad.
+- The average is in proportion to the sum of the odds that the choices were made with, to within one share, and the recent odds are to that sum as the halvings left it.
+- The worst case is what the named reply pays against the odds that were asked about, average or recent. No reply pays less, and it's the first of any that are as bad.
 - When `exploitability` returns, its `game_value` is the exact value of the game without the unavailable actions, rounded up to a millionth. No odds of the available actions, however fine, are sure of more, and some come within a millionth of it. So the `loss` is never understated or negative, and is overstated by less than a millionth.
 - A call is refused exactly when one of the reasons in core/problem.stet applies.
 - In the package's own code, no index or arithmetic goes out of range, short of 2^56 choices or steps of the solver.
@@ -85,7 +109,7 @@ NOTES.md has the finer rules.
 - The proofs about `Mixer` are checked for four types of action: Int, Text, a variant of plain cases, and a variant whose cases hold a record (proved.stet). For your own type, put a claim on your function that calls the mixer, and the ones that it relies on are checked with it.
 - That your mixers have different ids is up to you.
 - The solver isn't proved to find best play. Its answer is **checked on every call**, and a wrong one would panic. What's proved is that the check accepts best play for both sides and nothing else, and that no value is returned without it.
-- The loss is that of the odds that `average_odds` returns, in whole shares, and not of the exact mean before rounding.
+- The loss is that of the odds that `average_odds` or `recent_odds` returns, in whole shares, and not of the exact mean before rounding.
 - They assume the claims of Stet's own libraries, including its big integers. That your rolls are uniform and hidden from the rival is up to you.
 
 **Only tested:**
@@ -96,5 +120,6 @@ NOTES.md has the finer rules.
 - That the id has no effect on the odds.
 - That a lone payoff teaches on average what all of them would, if every available action has a share and the baseline was known when the choice was made.
 - That play becomes hard to exploit over a match, and that the better action is favored when payoffs are far from zero.
+- That with a half-life, a rival's new habit is soon answered, and a wild lone payoff is forgotten.
 
-The tests also compare the mixer with a model that keeps the whole history, with Ints, texts and cases for actions, and compare `exploitability` with brute force on generated tables up to 4 by 4, with every set of unavailable actions.
+The tests also compare the mixer with a model that keeps the whole history, with Ints, texts and cases for actions, with a half-life and without, and compare `exploitability` with brute force on generated tables up to 4 by 4, with every set of unavailable actions.
