@@ -93,7 +93,7 @@ Use the average while the game stays the same, and the recent odds once it has c
 - A choice is drawn from the current odds, and each action is drawn by exactly as many rolls as it has shares.
 - A report changes the regrets by an amount that depends only on its payoffs, the chosen action, and the odds, baseline and available actions when the choice was made, whatever has happened since, and is then halved once for each halving since. That never makes it larger or changes its sign, and only the halved amount can get a report refused for its size.
 - That baseline is the mean of the lone payoffs accepted by then, as any halvings left them, rounded down to a millionth, or if there were none, the first that's ever accepted. Each joins the mean in full, nothing else joins it, and no report is refused for the size of their sum.
-- With a half-life of H, a halving comes just after every H-th choice, and at no other time. It halves every regret and recent sum, and replaces the payoffs in the mean by half as many that equal it. It doesn't move the baseline, or touch the average or a pending choice.
+- With a half-life of H, a halving comes just after every H-th choice, and at no other time. It halves every regret and recent sum, and replaces the payoffs in the mean by half as many that equal it, all rounded as NOTES.md says. It doesn't move the baseline, or touch the average or a pending choice.
 - Without a half-life nothing fades, and the recent odds equal the average.
 - Adding the same amount to every payoff, in all of a mixer's reports, changes no regret, no odds and no choice, nor which calls are refused, with any half-life or none.
 - A choice can be reported or abandoned only once, whatever calls come in between, and a refused call changes nothing.
