@@ -1,19 +1,21 @@
 # Notes
 
 ## Open questions about the spec
-- Is a new case of `Problem` all right for the programs that use the package today? They're meant to need no change, and a half-life below 1 is meant to have a reason of its own. Every reason is a case of `Problem`, so this one is too, and it comes last so that the others keep their positions. A program that matches on every case, with no `else`, needs one more arm, which the compiler points out. The other way is a second constructor with a second type of failure.
+None.
 
 ## Rules that must always hold
 1. The odds always add up to exactly the total, and the random number picks each action exactly as often as its share says.
 2. An action that's unavailable gets no share, and is never chosen.
 3. Every available action gets the exploration floor, and the rest goes in proportion to positive regret. An action without positive regret gets none of it while another has some.
-4. A payoff is weighted by the odds in force when its action was chosen, however late it comes. With a half-life it fades by the age of its choice, whenever it's reported.
+4. A payoff is weighted by the odds in force when its action was chosen, however late it comes. With a half-life it fades by the age of its choice, which is the number of halvings since, whenever it's reported.
 5. A payoff never counts twice, and a call that's refused changes nothing.
 6. The average odds are the average of the odds that the choices were really made with.
 7. Neither the average nor the recent odds are ever reported as less exploitable than they are.
 8. A mixer never counts or abandons a choice that was made under another id.
 9. Adding the same amount to every payoff, in all of a mixer's reports, changes no regret, no odds and no choice, with a half-life or without.
 10. Without a half-life nothing fades, and the recent odds equal the average.
+11. Setting the half-life changes no regret and no odds by itself, and setting it to the value that it already has changes no later answer.
+12. If a mixer's half-life is H and is never changed, its halvings come just after the H-th choice, the 2H-th and so on.
 
 ## Other rules
 - The total is fixed by the package, at 1,000,000 shares.
@@ -34,9 +36,12 @@
 - The odds in rule 7 are those in whole shares, which `average_odds` and `recent_odds` return, and not the exact mean before rounding. Odds of a third are judged as 333,333 shares, so where a third would lose 1,000,000 a round, the loss is reported as 999,999.
 - If several of the rival's replies are equally bad for us, the first is named.
 - When actions are unavailable, exploitability is that of the smaller game without them.
-- With a half-life of H, a halving comes just after the H-th choice, the 2H-th and so on. That choice is made with the odds and baseline from before it. Every choice counts, whatever becomes of it, but a refused call doesn't.
+- The half-life can be set at any time to any Int from 1 up, even if the mixer was made without one, but it can't be taken away. One below 1 is refused, for the same reason as when a mixer is made.
+- A halving comes just after a choice if, counting that one, at least H choices have been made since the last halving, or since the mixer was made if there has been none. H is the half-life at that moment. That choice is made with the odds and baseline from before it. Every choice counts, whatever becomes of it, but a refused call doesn't.
+- Setting the half-life is never a halving, and doesn't start the count of choices again. If the new one is already overdue, one halving comes just after the next choice, and none are made up for the past.
 - A halving halves every regret, rounded toward 0 at the millionth, even one that's negative or whose action is unavailable.
 - It replaces the lone payoffs in the mean by half as many, rounded up, each equal to that mean rounded down to a millionth. Pending choices stay pending, with their odds and baselines.
-- What a report adds to each regret is halved once for each halving since its choice was made, including one just after it, and is rounded toward 0 at the millionth. However old the choice is, the report settles it, and a lone payoff joins the mean in full.
+- What a report adds to each regret is halved once for each halving since its choice was made, including one just after it, and is rounded toward 0 at the millionth. Only the halvings that really came count, whatever the half-life was then or is now. However old the choice is, the report settles it, and a lone payoff joins the mean in full.
 - Each action has a recent sum. A choice adds its shares to it, and a halving then halves it, rounded down to a whole share. The recent odds come from these sums as the average comes from its own, which never fade.
 - If a new mixer's half-life is below 1 and something else is wrong too, the other reason is given.
+- A later version may add a reason for a refusal, and a program that lists every reason then has to add it.
