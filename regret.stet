@@ -44,6 +44,8 @@ pub type Mixer<Action: Key + Copy + Owned> {
   played: List<Score>,  // The sum of the shares that each choice was made with.
   recent: List<Score>,  // The same sum, but halved at each halving.
   pub readonly choice_count: Size,
+  halving_count: Size,
+  since_halving: Size,  // The choices since the last halving, or all of them if there's been none.
   pending: Map<Choice<Action>, Decision>,
   lone_payoffs: Tally,
 }
@@ -54,9 +56,13 @@ pub type Mixer<Action: Key + Copy + Owned> {
     and @recent.size == @actions.size
   claim every sum in @played { 0 <= sum <= @choice_count * total_shares }
   claim every i, sum in @recent { 0 <= sum <= @played[i] }
-  claim if @half_life is none { @recent == @played }
+  claim @halving_count + @since_halving <= @choice_count
+  claim if @half_life is none { @recent == @played and @halving_count == 0 }
   claim every choice, made in @pending {
-    choice.mixer_id == @id and choice.number < @choice_count and made.shares.size == @actions.size
+    choice.mixer_id == @id
+      and choice.number < @choice_count
+      and made.shares.size == @actions.size
+      and made.halvings_before <= @halving_count
   }
   claim every pub method {
     @actions == old @actions
@@ -65,7 +71,11 @@ pub type Mixer<Action: Key + Copy + Owned> {
       and @half_life == old @half_life
   }
   claim every pub method except [choose] {
-    @played == old @played and @recent == old @recent and @choice_count == old @choice_count
+    @played == old @played
+      and @recent == old @recent
+      and @choice_count == old @choice_count
+      and @halving_count == old @halving_count
+      and @since_halving == old @since_halving
   }
   claim every pub method except [choose, report_payoff] {
     identical(@lone_payoffs, old @lone_payoffs)
@@ -115,6 +125,8 @@ pub fn Mixer.new(actions: [Action], floor: Share, id: Int, half_life: Int? = non
     played: zeros,
     recent: zeros,
     choice_count: 0,
+    halving_count: 0,
+    since_halving: 0,
     pending: Map(),
     lone_payoffs: Tally.new(),
   }
@@ -207,6 +219,7 @@ pub fn Mixer.choose(edit self, roll: Roll, unavailable: [Action] = []) -> Choice
       and made.shares == (old self).current_odds(unavailable)
       and made.available == @allowed(unavailable)
       and (old @lone_payoffs).has_mean(made.baseline)
+      and made.halvings_before == old @halving_count
       and result.action == @actions[odds.draw(made.shares, roll)] == @actions[made.chosen]
       and every i, sum in @played { sum == (old @played)[i] + made.shares[i] }
   }
@@ -215,6 +228,15 @@ pub fn Mixer.choose(edit self, roll: Roll, unavailable: [Action] = []) -> Choice
     @pending.get(result) is some(made) and every i, sum in @recent {
       added = (old @recent)[i] + made.shares[i]
       sum == if @has_just_halved() { added / 2 } else { added }
+    }
+  }
+
+  claim if succeeds {
+    waited = old @since_halving + 1
+    if @half_life is some(period) and waited >= period {
+      @halving_count == old @halving_count + 1 and @since_halving == 0
+    } else {
+      @halving_count == old @halving_count and @since_halving == waited
     }
   }
 
@@ -233,16 +255,17 @@ pub fn Mixer.choose(edit self, roll: Roll, unavailable: [Action] = []) -> Choice
 
   available = @availability(unavailable)
   shares = odds.from_scores(@regret, available, @floor)
-  made = Decision.new(shares, available, @lone_payoffs.mean(), roll)
+  made = Decision.new(shares, available, @lone_payoffs.mean(), @halving_count, roll)
   choice = Choice { mixer_id: @id, number: @choice_count, action: @actions[made.chosen] }
   @choice_count += 1
+  @since_halving += 1
   for i, share in made.shares {
     @played[i] += share
     @recent[i] += share
   }
 
   @pending[choice] = made
-  if fading.is_due(@half_life, @choice_count) { @halve() }
+  if fading.is_due(@half_life, @since_halving) { @halve() }
   choice
 }
 
@@ -270,7 +293,7 @@ pub fn Mixer.report_all(edit self, choice: Choice<Action>, payoffs: [Int]) fails
   @check_own(choice)
   made = @pending.get(choice) else fail :not_pending
   if payoffs.size != @actions.size { fail :wrong_payoff_count }
-  @settle(choice, made.gains_from_all(payoffs))
+  @settle(choice, made.gains_from_all(payoffs), made.halvings_before)
 }
 
 // Reports only what the chosen action paid. This needs a floor above 0, since nothing is learned
@@ -298,7 +321,8 @@ pub fn Mixer.report_payoff(edit self, choice: Choice<Action>, payoff: Int) fails
 
   @check_own(choice)
   made = @pending.get(choice) else fail :not_pending
-  @settle(choice, made.gains_from_one(payoff, first: @lone_payoffs.first else payoff))
+  gains = made.gains_from_one(payoff, first: @lone_payoffs.first else payoff)
+  @settle(choice, gains, made.halvings_before)
   @lone_payoffs.add(payoff)
 }
 
@@ -407,17 +431,20 @@ fn Mixer.check_own(self, choice: Choice<Action>) fails Problem {
 }
 
 fn Mixer.halve(edit self) {
-  proved require @half_life is not none
+  proved require @half_life is not none and @since_halving > 0
 
   for edit regret in @regret { regret /= 2 }
   for edit sum in @recent { sum /= 2 }
   @lone_payoffs.halve()
+  @halving_count += 1
+  @since_halving = 0
 }
 
-fn Mixer.settle(edit self, choice: Choice<Action>, take gains: List<Gain>) fails Problem {
-  proved require gains.size == @actions.size and choice.number < @choice_count
+fn Mixer.settle(edit self, choice: Choice<Action>, take gains: List<Gain>, halvings_before: Size)
+    fails Problem {
+  proved require gains.size == @actions.size and halvings_before <= @halving_count
 
-  spec times = (old self).halvings_since(choice)
+  spec times = old @halving_count - halvings_before
 
   claim if fails { identical(self, old self) }
   claim succeeds == every i, before in old @regret {
@@ -432,8 +459,7 @@ fn Mixer.settle(edit self, choice: Choice<Action>, take gains: List<Gain>) fails
 
   claim if succeeds { not @pending.has(choice) and @keeps_others(old self, choice) }
 
-  age = fading.halvings(@half_life, @choice_count) - fading.halvings(@half_life, choice.number)
-  fading.fade_all(edit gains, age)
+  fading.fade_all(edit gains, @halving_count - halvings_before)
   @regret = decision.add_gains(@regret, gains) else fail :regret_too_large
   _ = @pending.swap_remove(choice)
 }
@@ -466,14 +492,12 @@ internal spec fn Mixer.leaves_a_choice(self, unavailable: [Action]) -> Bool {
     and any action in @actions { not unavailable.has(action) }
 }
 
-internal spec fn Mixer.has_just_halved(self) -> Bool {
-  @half_life is some(period) and @choice_count % period == 0
-}
+internal spec fn Mixer.has_just_halved(self) -> Bool { @choice_count > 0 and @since_halving == 0 }
 
-// This includes one that came just after the choice, since its number counts those before it.
+// This includes one that came just after the choice.
 internal spec fn Mixer.halvings_since(self, choice: Choice<Action>) -> Int {
-  period = @half_life else return 0
-  @choice_count / period - choice.number / period
+  made = @pending.get(choice) else return 0
+  @halving_count - made.halvings_before
 }
 
 internal spec fn Mixer.remembered(self, choice: Choice<Action>) -> Decision? {
@@ -499,6 +523,8 @@ internal spec fn Mixer.is_shifted(self, plain: Mixer<Action>, amount: Int) -> Bo
     and @played == plain.played
     and @recent == plain.recent
     and @choice_count == plain.choice_count
+    and @halving_count == plain.halving_count
+    and @since_halving == plain.since_halving
     and shift.of_tally(@lone_payoffs, plain.lone_payoffs, amount)
     and every choice: Choice<Action> {
       shift.of_decision(@pending.get(choice), plain.pending.get(choice), amount)

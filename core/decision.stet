@@ -7,7 +7,8 @@ import ./odds { Roll, Score, Share, total_shares }
 pub type Decision {
   pub readonly shares: List<Share>,
   pub readonly available: List<Bool>,
-  pub readonly baseline: Baseline?,  // None if no lone payoff had been accepted yet.
+  pub readonly baseline: Baseline?,    // None if no lone payoff had been accepted yet.
+  pub readonly halvings_before: Size,  // How many the mixer had had, which dates the choice.
   pub readonly chosen: Size,
 }
   claim @shares.size == @available.size <= total_shares
@@ -21,16 +22,17 @@ pub fn Decision.new(
   take shares: List<Share>,
   take available: List<Bool>,
   baseline: Baseline?,
+  halvings_before: Size,
   roll: Roll,
 ) -> Decision {
   proved require shares.size == available.size <= total_shares and shares.sum() == total_shares
 
   claim result.shares == old shares and result.available == old available
-  claim result.baseline == baseline
+  claim result.baseline == baseline and result.halvings_before == halvings_before
   claim result.chosen == odds.draw(result.shares, roll)
 
   chosen = odds.draw(shares, roll)
-  Decision { shares, available, baseline, chosen }
+  Decision { shares, available, baseline, halvings_before, chosen }
 }
 
 // How much more each action would have paid than these odds could be expected to. An action that

@@ -5,14 +5,9 @@ import ./decision { Gain }
 // A number of choices.
 pub type HalfLife = Int where it >= 1
 
-// Whether a halving comes just after this many choices.
-pub fn is_due(half_life: HalfLife?, choice_count: Size) -> Bool {
-  half_life is some(period) and choice_count % period == 0
-}
-
-// How many halvings there have been after this many choices.
-pub fn halvings(half_life: HalfLife?, choice_count: Size) -> Size {
-  if half_life is some(period) { choice_count / period } else { 0 }
+// Whether a halving comes just after this many choices without one.
+pub fn is_due(half_life: HalfLife?, since_halving: Size) -> Bool {
+  half_life is some(period) and since_halving >= period
 }
 
 // Halves each gain so many times.

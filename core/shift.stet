@@ -23,6 +23,7 @@ pub spec fn of_decision(shifted: Decision?, plain: Decision?, amount: Int) -> Bo
   shifted is some(moved)
     and moved.shares == made.shares
     and moved.available == made.available
+    and moved.halvings_before == made.halvings_before
     and moved.chosen == made.chosen
     and of_baseline(moved.baseline, made.baseline, amount)
 }
