@@ -65,11 +65,9 @@ pub type Mixer<Action: Key + Copy + Owned> {
       and made.halvings_before <= @halving_count
   }
   claim every pub method {
-    @actions == old @actions
-      and @floor == old @floor
-      and @id == old @id
-      and @half_life == old @half_life
+    @actions == old @actions and @floor == old @floor and @id == old @id
   }
+  claim every pub method except [set_half_life] { @half_life == old @half_life }
   claim every pub method except [choose] {
     @played == old @played
       and @recent == old @recent
@@ -130,6 +128,22 @@ pub fn Mixer.new(actions: [Action], floor: Share, id: Int, half_life: Int? = non
     pending: Map(),
     lone_payoffs: Tally.new(),
   }
+}
+
+// Changes the half-life, or gives one to a mixer that had none, and keeps all that was learned. The
+// choices since the last halving still count toward the next. If they're already enough, one
+// halving comes just after the next choice.
+pub fn Mixer.set_half_life(edit self, half_life: Int) fails Problem {
+  claim if half_life >= 1 {
+    succeeds and @half_life == half_life
+  } else {
+    fails :half_life_too_short
+  }
+
+  claim identical(self, Mixer { ..old self, half_life: @half_life })
+  claim if fails or old @half_life == half_life { identical(self, old self) }
+
+  @half_life = HalfLife.of(half_life) else fail :half_life_too_short
 }
 
 // The odds that a choice would be made with now.

@@ -100,12 +100,13 @@ test "with a half-life, the better action is favored even after a wild first pay
 
 // The rival plays rock for 100,000 rounds, and then scissors. Returns how many more rounds it takes
 // for rock to have over 800,000 shares, or none if 49,000 aren't enough.
-fn rounds_to_answer(half_life: Int?) -> Int? {
+fn rounds_to_answer(half_life: Int?, set_at_switch: Int? = none) -> Int? {
   var rng = random.new(1), mixer = Mixer<Int>.new([0, 1, 2], floor: 0, id: 1, half_life)
   for _ in 0..100_000 {
     mixer.report_all(mixer.choose(rng.below(total_shares)), [0, 1, -1])
   }
 
+  if set_at_switch is some(changed) { mixer.set_half_life(changed) }
   for round in 1..=49_000 {
     mixer.report_all(mixer.choose(rng.below(total_shares)), [1, -1, 0])
     if mixer.current_odds()[0] > 800_000 { return round }
@@ -117,4 +118,8 @@ fn rounds_to_answer(half_life: Int?) -> Int? {
 test "with a half-life, a rival who drops a long habit is soon answered" {
   expect rounds_to_answer(half_life: 1000) is some(rounds) and rounds <= 1100
   expect rounds_to_answer(half_life: none) is none
+}
+
+test "a half-life that's only set when the rival changes still answers it soon" {
+  expect rounds_to_answer(half_life: none, set_at_switch: 100) is some(rounds) and rounds <= 900
 }
