@@ -6,9 +6,10 @@ const total: i128 = 1_000_000
 
 type Floor = Int where 0 <= it <= 250_000
 type ShortHalfLife = Int where 1 <= it <= 5
+type AskedHalfLife = Int where -1 <= it <= 8
 
 // A step's u8 picks one of the choices so far, whether or not it has been settled.
-type Step = choose(Roll, [Bool; 4]) | settle(u8, Outcome)
+type Step = choose(Roll, [Bool; 4]) | settle(u8, Outcome) | set_half_life(AskedHalfLife)
 type Outcome = received(i32) | all_paid([i32; 4]) | abandoned
 
 data Round {
@@ -146,8 +147,20 @@ fn settle<Action: Key + Copy + Owned>(
   }
 }
 
-// The model knows the four actions only by their positions, and its odds don't depend on the id.
+// Takes the steps once with the half-life left alone, and once with its changes.
 fn compare<Action: Key + Copy + Owned>(
+  actions: [Action],
+  floor: Floor,
+  id: Int,
+  half_life: Int?,
+  steps: [Step],
+) {
+  replay(actions, floor, id, half_life, steps.filter(step => step is not :set_half_life(_)))
+  replay(actions, floor, id, half_life, steps)
+}
+
+// The model knows the four actions only by their positions, and its odds don't depend on the id.
+fn replay<Action: Key + Copy + Owned>(
   actions: [Action],
   floor: Floor,
   id: Int,
@@ -156,7 +169,7 @@ fn compare<Action: Key + Copy + Owned>(
 ) {
   var mixer = Mixer<Action>.new(actions, floor, id, half_life)
   var history = List<Round>(), events = List<Event>(), choices = List<Choice<Action>>()
-  var since_halving = 0
+  var since_halving = 0, in_force = half_life
   for step in steps {
     match step {
       :choose(roll, is_open) => {
@@ -176,7 +189,7 @@ fn compare<Action: Key + Copy + Owned>(
         history.push(Round { odds, is_open, played, baseline: baseline_after(history, events) })
         events.push(:chose(history.size - 1))
         since_halving += 1
-        if since_halving == half_life {
+        if in_force is some(period) and since_halving >= period {
           events.push(:halving)
           since_halving = 0
         }
@@ -205,8 +218,15 @@ fn compare<Action: Key + Copy + Owned>(
           expect settle(edit mixer, choices[at], outcome) fails :not_pending
         }
       }
+      :set_half_life(asked) => if asked < 1 {
+        expect mixer.set_half_life(asked) fails :half_life_too_short
+      } else {
+        mixer.set_half_life(asked)
+        in_force = asked
+      }
     }
 
+    expect mixer.half_life == in_force
     expect mixer.regrets().map(regret => regret.millionths) == regrets_for(history, events)
     expect mixer.pending_count() == history.count(round => round.outcome is none)
     expect mixer.id == id and mixer.average_odds().sum() == total_shares

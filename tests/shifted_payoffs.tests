@@ -6,7 +6,12 @@ type Floor = Int where 0 <= it <= 333_333
 type ShortHalfLife = Int where 1 <= it <= 8
 
 // A step's u8 picks one of the choices so far, whether or not it has been settled.
-type Step = choose(Roll, Size?) | received(u8, Int) | all_paid(u8, [Int; 3]) | abandoned(u8)
+type Step =
+  | choose(Roll, Size?)
+  | received(u8, Int)
+  | all_paid(u8, [Int; 3])
+  | abandoned(u8)
+  | set_half_life(ShortHalfLife)
 
 // Returns the reason if the step was refused.
 fn take_step(
@@ -26,6 +31,7 @@ fn take_step(
         mixer.report_all(picked(choices, pick), payoffs.map(payoff => payoff + shift))
       }
       :abandoned(pick) => mixer.abandon(picked(choices, pick))
+      :set_half_life(half_life) => mixer.set_half_life(half_life)
     }
   } catch problem {
     return problem
@@ -41,7 +47,7 @@ fn Step.can_shift(self, shift: Int) -> Bool {
   match self {
     :received(_, payoff) => payoff.checked_add(shift) is not none
     :all_paid(_, payoffs) => payoffs.all(payoff => payoff.checked_add(shift) is not none)
-    :choose(_, _) | :abandoned(_) => true
+    :choose(_, _) | :abandoned(_) | :set_half_life(_) => true
   }
 }
 
@@ -67,6 +73,8 @@ test "adding an amount to every payoff changes nothing" (
   shift: Int,
   steps: [Step],
 ) {
-  compare(floor, none, shift, steps)
-  compare(floor, half_life, shift, steps)
+  unchanged = steps.filter(step => step is not :set_half_life(_))
+  compare(floor, none, shift, unchanged)
+  compare(floor, half_life, shift, unchanged)
+  compare(floor, each(none, half_life), shift, steps)
 }
