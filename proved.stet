@@ -18,6 +18,7 @@ pub type Change<Action: Key + Copy + Owned> =
   | report_all(Choice<Action>, List<Int>)
   | report_payoff(Choice<Action>, Int)
   | abandon(Choice<Action>)
+  | set_half_life(Int)
 
 pub data Session<Action: Key + Copy + Owned> {
   actions: List<Action>,
@@ -25,6 +26,7 @@ pub data Session<Action: Key + Copy + Owned> {
   id: Int,
   other_id: Int,
   half_life: Int?,
+  new_half_life: Int,
   changes: List<Change<Action>>,
   unavailable: List<Action>,
   table: List<List<Int>>,
@@ -57,6 +59,9 @@ fn play<Action: Key + Copy + Owned>(session: Session<Action>) {
   }
 
   _ = ignores_a_shift(session, session.amount)
+  _ = halves_when_due(session)
+  _ = halves_evenly_if_unchanged(session)
+  _ = keeps_what_was_learned(edit mixer, session.new_half_life, session.unavailable)
 
   var other = Mixer<Action>.new(session.actions, session.floor, session.other_id, session.half_life)
   for change in session.changes {
@@ -122,7 +127,7 @@ fn pay_late<Action: Key + Copy + Owned>(
 
   spec var age = if mixer.has_just_halved() { 1 } else { 0 }
   for change in between {
-    invariant mixer.half_life == (old mixer).half_life and age == mixer.halvings_since(choice)
+    invariant age == mixer.halvings_since(choice)
     invariant mixer.actions == (old mixer).actions and choice.number < mixer.choice_count
     invariant identical(mixer.remembered(choice), made)
 
@@ -158,6 +163,70 @@ fn pay_late<Action: Key + Copy + Owned>(
 // In millionths, rounded down.
 spec fn mean_of(sum: Int, count: Int) -> Int { sum.floor_div(max(count, 1)) }
 
+// However the half-life is changed, a halving follows just those choices that bring the count since
+// the last one up to the half-life of that moment, or past it.
+fn halves_when_due<Action: Key + Copy + Owned>(session: Session<Action>) -> ProofOnly<Bool>
+    fails Problem {
+  claim if succeeds { result }
+
+  var mixer = Mixer<Action>.new(session.actions, session.floor, session.id, session.half_life)
+  spec var in_force = session.half_life
+  spec var waited = 0
+  spec var is_on_time = true
+  for change in session.changes {
+    invariant is_on_time and mixer.half_life == in_force and mixer.choices_since_halving() == waited
+
+    apply(edit mixer, change) catch _ { continue }
+    spec in_force = if change is :set_half_life(asked) { asked } else { in_force }
+    if change is :choose(_, _) {
+      spec is_due = in_force is some(period) and waited + 1 >= period
+      spec is_on_time = is_on_time and mixer.has_just_halved() == is_due
+      spec waited = if is_due { 0 } else { waited + 1 }
+    }
+  }
+
+  proof_only(is_on_time)
+}
+
+// If a half-life of H is never set to anything else, a halving follows every H-th choice and no
+// other.
+fn halves_evenly_if_unchanged<Action: Key + Copy + Owned>(
+  session: Session<Action>,
+) -> ProofOnly<Bool> fails Problem {
+  claim if succeeds { result }
+
+  period = session.half_life else return proof_only(true)
+  var mixer = Mixer<Action>.new(session.actions, session.floor, session.id, period)
+  for change in session.changes {
+    invariant mixer.half_life == period
+    invariant mixer.choices_since_halving() == mixer.choice_count % period
+
+    if change is :set_half_life(asked) and asked != period { continue }
+    apply(edit mixer, change) catch _ { continue }
+  }
+
+  proof_only(
+    mixer.has_just_halved() == (mixer.choice_count > 0 and mixer.choice_count % period == 0)
+  )
+}
+
+// Setting the half-life changes no regret and no odds, and loses no pending choice.
+fn keeps_what_was_learned<Action: Key + Copy + Owned>(
+  edit mixer: Mixer<Action>,
+  half_life: Int,
+  unavailable: [Action],
+) -> Bool fails Problem {
+  claim if succeeds { result }
+
+  before = copy mixer
+  mixer.set_half_life(half_life)
+  mixer.regrets() == before.regrets()
+    and mixer.current_odds(unavailable) == before.current_odds(unavailable)
+    and mixer.average_odds(unavailable) == before.average_odds(unavailable)
+    and mixer.recent_odds(unavailable) == before.recent_odds(unavailable)
+    and mixer.pending_count() == before.pending_count()
+}
+
 // Adding the same amount to every payoff changes no choice, no regret and no odds, nor which calls
 // are refused. That's for as long as each payoff is still an Int.
 fn ignores_a_shift<Action: Key + Copy + Owned>(session: Session<Action>, amount: Int) -> Bool
@@ -176,7 +245,8 @@ fn ignores_a_shift<Action: Key + Copy + Owned>(session: Session<Action>, amount:
         report_all_alike(edit shifted, edit plain, amount, choice, payoffs)
       :report_payoff(choice, payoff) =>
         report_payoff_alike(edit shifted, edit plain, amount, choice, payoff)
-      :abandon(_) => accepts(edit shifted, change) == accepts(edit plain, change)
+      :abandon(_) | :set_half_life(_) =>
+        accepts(edit shifted, change) == accepts(edit plain, change)
     }
 
     if not is_alike { return false }
@@ -279,7 +349,7 @@ fn accepts<Action: Key + Copy + Owned>(edit mixer: Mixer<Action>, change: Change
 
 fn Change.settled(self) -> Choice<Action>? {
   match self {
-    :choose(_, _) => none
+    :choose(_, _) | :set_half_life(_) => none
     :report_all(choice, _) | :report_payoff(choice, _) | :abandon(choice) => choice
   }
 }
@@ -291,5 +361,6 @@ fn apply<Action: Key + Copy + Owned>(edit mixer: Mixer<Action>, change: Change<A
     :report_all(choice, payoffs) => mixer.report_all(choice, payoffs)
     :report_payoff(choice, payoff) => mixer.report_payoff(choice, payoff)
     :abandon(choice) => mixer.abandon(choice)
+    :set_half_life(half_life) => mixer.set_half_life(half_life)
   }
 }

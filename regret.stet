@@ -103,6 +103,8 @@ pub fn Mixer.new(actions: [Action], floor: Share, id: Int, half_life: Int? = non
 
   claim if succeeds {
     result.choice_count == 0
+      and result.halving_count == 0
+      and result.since_halving == 0
       and result.pending.is_empty()
       and result.lone_payoffs.count == 0
       and every sum in result.played { sum == 0 }
@@ -507,6 +509,8 @@ internal spec fn Mixer.leaves_a_choice(self, unavailable: [Action]) -> Bool {
 }
 
 internal spec fn Mixer.has_just_halved(self) -> Bool { @choice_count > 0 and @since_halving == 0 }
+
+internal spec fn Mixer.choices_since_halving(self) -> Int { @since_halving }
 
 // This includes one that came just after the choice.
 internal spec fn Mixer.halvings_since(self, choice: Choice<Action>) -> Int {
