@@ -44,6 +44,7 @@ Odds are lists of whole-number shares, in the order of the actions, that add up 
 | Call | What it does |
 |-|-|
 | `Mixer<Action>.new(actions, floor, id, half_life)` | Starts with no regret. Each available action always gets at least `floor` shares. The `id` is any Int, and has no effect on the odds. The `half_life` is optional, and lets old rounds fade (see below). |
+| `set_half_life(half_life)` | Changes the half-life in mid-play, or gives one to a mixer that had none. |
 | `choose(roll)` | Draws an action, given a random number from 0 to 999,999. It returns a `Choice`, whose `action` is the one to play, and whose `mixer_id` is the mixer's `id`. |
 | `report_payoff(choice, payoff)` | Learns from the payoff that was received. This *lone* payoff is measured from a *baseline*, the mean of the lone payoffs accepted before the choice was made. The first one only sets the baseline. |
 | `report_all(choice, payoffs)` | Learns from what every action would have paid, which is much quicker. |
@@ -86,6 +87,27 @@ These are payoffs a round, from bench/half_life.stet, and each is the mean of 50
 
 Use the average while the game stays the same, and the recent odds once it has changed. **Keep the half-life well above the delay of your payoffs.** One that comes 10 half-lives late counts for a thousandth, and a mixer whose payoffs of 1 come 20 half-lives late learns nothing.
 
+## Changing the half-life
+
+You may only learn how often the rival changes once you're playing. You can set the half-life at any time, as often as you like, even on a mixer that was made without one:
+
+```stet
+mixer.set_half_life(1000)
+```
+
+That changes no regret and no odds by itself. A value below 1 is refused with `:half_life_too_short`. A half-life can't be taken away again, but `Int.max_value()` stops any more fading.
+
+**The next halving comes just after the first choice that makes at least H since the last halving,** or since the mixer was made if there has been none. H is the half-life at that moment, and setting it doesn't start the count again. So if 300 choices have been made since the last halving:
+
+| Set it to | The next halving comes | And then |
+|-|-|-|
+| 1,000 | After 700 more choices | Every 1,000 |
+| 100 | Just after the next choice. There's only one, and none are made up for the past. | Every 100 |
+
+A late report is halved once for each halving that really came since its choice, whatever the half-life is now.
+
+**Regret that built up before the change takes several half-lives to fade.** After 100,000 rounds of rock, a half-life of 100 that's set just as the rival turns to scissors answers it in about 800 rounds. Had it been set from the start, it would take about 100.
+
 ## What's proved
 
 - Current, average and recent odds add up to exactly the total. An unavailable action gets no share, and is never chosen.
@@ -93,9 +115,11 @@ Use the average while the game stays the same, and the recent odds once it has c
 - A choice is drawn from the current odds, and each action is drawn by exactly as many rolls as it has shares.
 - A report changes the regrets by an amount that depends only on its payoffs, the chosen action, and the odds, baseline and available actions when the choice was made, whatever has happened since, and is then halved once for each halving since. That never makes it larger or changes its sign, and only the halved amount can get a report refused for its size.
 - That baseline is the mean of the lone payoffs accepted by then, as any halvings left them, rounded down to a millionth, or if there were none, the first that's ever accepted. Each joins the mean in full, nothing else joins it, and no report is refused for the size of their sum.
-- With a half-life of H, a halving comes just after every H-th choice, and at no other time. It halves every regret and recent sum, and replaces the payoffs in the mean by half as many that equal it, all rounded as NOTES.md says. It doesn't move the baseline, or touch the average or a pending choice.
+- Setting the half-life changes nothing else, so no regret, no odds and no pending choice. Setting it to the value that it already has leaves the mixer exactly as it was.
+- However the half-life is changed, a halving comes just after each choice that makes at least H since the last halving, or since the start, and at no other time. If H is never changed, that's every H-th choice.
+- A halving halves every regret and recent sum, and replaces the payoffs in the mean by half as many that equal it, all rounded as NOTES.md says. It doesn't move the baseline, or touch the average or a pending choice.
 - Without a half-life nothing fades, and the recent odds equal the average.
-- Adding the same amount to every payoff, in all of a mixer's reports, changes no regret, no odds and no choice, nor which calls are refused, with any half-life or none.
+- Adding the same amount to every payoff, in all of a mixer's reports, changes no regret, no odds and no choice, nor which calls are refused, with any half-life or none, and however it's changed.
 - A choice can be reported or abandoned only once, whatever calls come in between, and a refused call changes nothing.
 - A choice carries its mixer's id. A mixer with another id never counts or abandons it, and always refuses it as `:another_mixer`.
 - The average is in proportion to the sum of the odds that the choices were made with, to within one share, and the recent odds are to that sum as the halvings left it.
@@ -120,6 +144,6 @@ Use the average while the game stays the same, and the recent odds once it has c
 - That the id has no effect on the odds.
 - That a lone payoff teaches on average what all of them would, if every available action has a share and the baseline was known when the choice was made.
 - That play becomes hard to exploit over a match, and that the better action is favored when payoffs are far from zero.
-- That with a half-life, a rival's new habit is soon answered, and a wild lone payoff is forgotten.
+- That with a half-life, a wild lone payoff is forgotten, and a rival's new habit is soon answered, even if the half-life is only set when the habit changes.
 
-The tests also compare the mixer with a model that keeps the whole history, with Ints, texts and cases for actions, with a half-life and without, and compare `exploitability` with brute force on generated tables up to 4 by 4, with every set of unavailable actions.
+The tests also compare the mixer with a model that keeps the whole history, with Ints, texts and cases for actions, with a half-life, without one and with one that changes, and compare `exploitability` with brute force on generated tables up to 4 by 4, with every set of unavailable actions.
