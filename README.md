@@ -110,36 +110,54 @@ A late report is halved once for each halving that really came since its choice,
 
 ## What's proved
 
+**Odds and choices**
+
 - Current, average and recent odds add up to exactly the total. An unavailable action gets no share, and is never chosen.
 - In the current odds, every available action gets the floor, and the rest is in proportion to positive regret, to within one share. An action without positive regret gets only the floor while an available one has some.
 - A choice is drawn from the current odds, and each action is drawn by exactly as many rolls as it has shares.
-- A report changes the regrets by an amount that depends only on its payoffs, the chosen action, and the odds, baseline and available actions when the choice was made, whatever has happened since, and is then halved once for each halving since. That never makes it larger or changes its sign, and only the halved amount can get a report refused for its size.
-- That baseline is the mean of the lone payoffs accepted by then, as any halvings left them, rounded down to a millionth, or if there were none, the first that's ever accepted. Each joins the mean in full, nothing else joins it, and no report is refused for the size of their sum.
-- Setting the half-life changes nothing else, so no regret, no odds and no pending choice. Setting it to the value that it already has leaves the mixer exactly as it was.
-- However the half-life is changed, a halving comes just after each choice that makes at least H since the last halving, or since the start, and at no other time. If H is never changed, that's every H-th choice.
-- A halving halves every regret and recent sum, and replaces the payoffs in the mean by half as many that equal it, all rounded as NOTES.md says. It doesn't move the baseline, or touch the average or a pending choice.
+- The average gives each available action its part of all the shares that past choices were made with, to within one share. The recent odds do the same, with older shares faded by the halvings.
+
+**Reports**
+
+- However late a report comes, it's weighed by the odds, the baseline and the available actions from when its choice was made.
+- What a report adds to a regret is halved once for each halving since its choice. That never makes it larger or changes its sign.
+- A choice's baseline is the mean of the lone payoffs accepted before it, with older ones faded by the halvings, rounded down to a millionth. If there were none, it's the first one that's ever accepted.
+- Each accepted lone payoff joins that mean in full, and nothing else does.
+- Adding the same amount to every payoff, in all of a mixer's reports, changes no regret, no odds, no choice and no refusal, whatever the half-life.
+
+**The half-life**
+
 - Without a half-life nothing fades, and the recent odds equal the average.
-- Adding the same amount to every payoff, in all of a mixer's reports, changes no regret, no odds and no choice, nor which calls are refused, with any half-life or none, and however it's changed.
-- A choice can be reported or abandoned only once, whatever calls come in between, and a refused call changes nothing.
+- A halving comes just after a choice if at least a half-life's worth have been made since the last halving, or since the start, and at no other time. So a half-life of 100 that's never changed gives one after every 100th choice.
+- A halving halves every regret, and the weight of the past in the recent odds and the baseline, rounded as NOTES.md says. It doesn't move the baseline, or touch the average or a pending choice.
+- Setting the half-life changes no regret, no odds and no pending choice. Setting it to the value that it already has changes nothing at all.
+
+**Judging the odds**
+
+- `worst_case` names the reply that pays us least against the odds that you asked about, and gives what it pays. If several are as bad, it names the first.
+- When `exploitability` returns, its `game_value` is the most that any odds of the available actions can be sure of, rounded up to a millionth. So the `loss` is never understated or negative, and is overstated by less than a millionth.
+
+**Refusals and limits**
+
+- Given a floor and a roll that are in range (see below), a call is refused exactly when one of the reasons in core/problem.stet applies. A refused call changes nothing.
+- A choice can be reported or abandoned only once, whatever calls come in between.
 - A choice carries its mixer's id. A mixer with another id never counts or abandons it, and always refuses it as `:another_mixer`.
-- The average is in proportion to the sum of the odds that the choices were made with, to within one share, and the recent odds are to that sum as the halvings left it.
-- The worst case is what the named reply pays against the odds that were asked about, average or recent. No reply pays less, and it's the first of any that are as bad.
-- When `exploitability` returns, its `game_value` is the exact value of the game without the unavailable actions, rounded up to a millionth. No odds of the available actions, however fine, are sure of more, and some come within a millionth of it. So the `loss` is never understated or negative, and is overstated by less than a millionth.
-- A call is refused exactly when one of the reasons in core/problem.stet applies.
+- A report is refused as too large only if it would take a regret out of range even after fading. The sum of the payoffs so far is never the reason.
 - In the package's own code, no index or arithmetic goes out of range, short of 2^56 choices or steps of the solver.
 
 **Where the proofs stop:**
 
-- The proofs about `Mixer` are checked for four types of action: Int, Text, a variant of plain cases, and a variant whose cases hold a record (proved.stet). For your own type, put a claim on your function that calls the mixer, and the ones that it relies on are checked with it.
+- A floor outside 0 to 1,000,000, or a roll outside 0 to 999,999, isn't refused: **it panics** in your code. Check any that comes from outside your program.
+- The proofs about `Mixer` are checked for four types of action: Int, Text, a variant of plain cases, and a variant whose cases hold a record (proved.stet). For your own type, put a claim on your function that calls the mixer. The mixer's claims that yours relies on are then checked for that type.
 - That your mixers have different ids is up to you.
 - The solver isn't proved to find best play. Its answer is **checked on every call**, and a wrong one would panic. What's proved is that the check accepts best play for both sides and nothing else, and that no value is returned without it.
 - The loss is that of the odds that `average_odds` or `recent_odds` returns, in whole shares, and not of the exact mean before rounding.
-- They assume the claims of Stet's own libraries, including its big integers. That your rolls are uniform and hidden from the rival is up to you.
+- The proofs assume the claims of Stet's own libraries, including its big integers. That your rolls are uniform and hidden from the rival is up to you.
 
 **Only tested:**
 
-- That the solver finishes, without a panic. It's tried on generated tables up to 8 by 8, and on tables that would cycle without Bland's rule. Its choice of a pivot after a cycle is proved to follow that rule, but noticing the cycle is only tested.
-- That the solver is quick on narrow tables and on games that need no mixing, in whatever order the actions are listed.
+- That the solver finishes, without a panic. It's tried on generated tables up to 8 by 8, and on tables that could send it round in circles. It's proved to follow the standard way out of a circle (Bland's rule) once it notices one, but noticing is only tested.
+- That the solver is quick, in whatever order the actions are listed, if one side has up to 5 actions or neither needs to mix. Other large games can take minutes in one order and under a second in another (see REVIEWS.md).
 - Which `Problem` is given when a call is refused for a reason other than the id, and how an `Amount` prints.
 - That the id has no effect on the odds.
 - That a lone payoff teaches on average what all of them would, if every available action has a share and the baseline was known when the choice was made.
