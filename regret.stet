@@ -165,11 +165,11 @@ pub fn Mixer.current_odds(self, unavailable: [Action] = []) -> List<Share> fails
     }
   }
 
-  // Beyond the floor, nothing goes to an action without positive regret while another has some.
+  // Beyond the floor, nothing goes to an action without positive regret while another has more.
   claim if succeeds {
     every i in 0..@actions.size {
       every j in 0..@actions.size {
-        if @regret[i] <= 0 and @regret[j] > 0 and not unavailable.has(@actions[j]) {
+        if @regret[i] <= 0 and @regret[j] > @regret[i] and not unavailable.has(@actions[j]) {
           result[i] <= @floor
         }
       }

@@ -24,3 +24,26 @@ test "with a half-life and no floor, a mixer never goes back to a bad action" {
     mixer.report_all(mixer.choose(rng.below(total_shares)), [1, 0, -1_000_000])
   }
 }
+
+type Payoff = Int where -50 <= it <= 50
+type ShortHalfLife = Int where 1 <= it <= 200
+
+test "once payoffs have been steady for long, only the best available actions are played" (
+  payoffs: [Payoff; 4],
+  half_life: ShortHalfLife?,
+) {
+  actions: List<Int> = [0, 1, 2, 3]
+  paid = payoffs.map(payoff => Int(payoff))
+  var mixer = Mixer<Int>.new(actions, floor: 0, id: 1, half_life)
+  for _ in 0..1000 { mixer.report_all(mixer.choose(0), paid) }
+
+  // Each bit leaves one action out.
+  for bits in 0..15 {
+    closed = actions.filter(action => ((bits >> action) & 1) == 1)
+    open = actions.filter(action => not closed.has(action))
+    odds = mixer.current_odds(closed)
+    for action in open {
+      if open.any(other => paid[other] > paid[action]) { expect odds[action] == 0 }
+    }
+  }
+}
