@@ -6,7 +6,7 @@ None.
 ## Rules that must always hold
 1. The odds always add up to exactly the total, and the random number picks each action exactly as often as its share says.
 2. An action that's unavailable gets no share, and is never chosen.
-3. Every available action gets the exploration floor, and the rest goes in proportion to positive regret. An action without positive regret gets none of it while another has some.
+3. Every available action gets the exploration floor, and the rest goes in proportion to positive regret. An action without positive regret gets none of it while an available one has higher regret.
 4. A payoff is weighted by the odds in force when its action was chosen, however late it comes. With a half-life it fades by the age of its choice, which is the number of halvings since, whenever it's reported.
 5. A payoff never counts twice, and a call that's refused changes nothing.
 6. The average odds are the average of the odds that the choices were really made with.
@@ -20,7 +20,7 @@ None.
 ## Other rules
 - The total is fixed by the package, at 1,000,000 shares.
 - A share is rounded up or down by less than one, carrying the remainder along the list of actions. So two actions with the same regret can differ by one share, and three even actions get 333,333, 333,333 and 333,334.
-- An unavailable action's positive regret doesn't count as "another has some" in rule 3. If no available action has positive regret, the available ones share evenly.
+- If no available action has positive regret, the shares beyond the floor go to the available one with the highest regret, or evenly to those that tie for it. An unavailable action's regret plays no part.
 - Payoffs are whole numbers, and any Int will do. Regret is kept in millionths of a payoff. A report that would take a regret beyond the range of an Int, either way, even after what it adds has faded, is refused, and its choice stays pending. None is refused because the payoffs add up to too much.
 - The report of a round in which an action was unavailable leaves that action's regret as it was.
 - Negative regret is kept, and has to be worked off before the action is favored again. Without a half-life it stays exact, and stops at no limit. So an action that's always worse at last reaches the end of an Int's range, and every report that would lower it is refused from then on. That takes 9 million rounds if it's worse by 10^12 a round.

@@ -61,7 +61,8 @@ Odds are lists of whole-number shares, in the order of the actions, that add up 
 - **Give each mixer an id of its own, and a new one after a restart.** Reporting or abandoning a choice with another id is refused with `:another_mixer`, before any other reason. But two mixers with the same id can't be told apart, so one may count the other's payoff, at the wrong odds. That includes a copy of a mixer. Draw the id at random, as above, or take it from a counter that's saved before it's used. A constant or a number from a fixed seed comes back after a restart, so it only suits a mixer whose choices never outlive it.
 - **With `report_payoff`, set a floor,** such as 5% of the total split among the actions, or an action that starts badly may never be tried again. With `report_all`, a floor of 0 is fine.
 - **Without a half-life, the baseline never forgets.** One wild lone payoff stays in the mean, and can mislead the mixer for many rounds. After a first payoff of 100,000, with the rest 99 or 101, it still favored the worse action after 20,000 rounds in 44 of 100 runs. With a half-life of 1,000, the better action had over 97% of the recent odds by then in each of 2,000 runs.
-- **The average becomes hard to exploit when the rival adapts well,** as another mixer does. Against a rival with a habit, the mixer punishes the habit, and its average is then exploitable too. There's one average over all rounds, so with some actions left out it may stay exploitable as well.
+- **The average becomes hard to exploit when the rival adapts well,** as another mixer does. Against a rival with a habit, the mixer punishes the habit, and its average is then exploitable too.
+- **One set of regrets serves all rounds, whichever actions are available.** If no available action has positive regret, the one with the highest gets every share beyond the floor. So play can be predictable while an action is left out. There's one average too, and such rounds can spoil it for the full game as well as the smaller one. Against a rival who adapts to that, keep a mixer for each set of available actions.
 - **Speed.** In bench/main.stet, a round takes about 0.2 µs with 3 actions, and 4 µs with 100. `exploitability` solves the game exactly, which for a random table of payoffs up to 1,000 takes 50 ms at 50 by 50, 3 s at 100 by 100 and 85 s at 200 by 200, and longer with larger payoffs. It's much quicker if one side has few actions (0.1 s at 30,000 by 2), or if neither needs to mix (0.2 s at 1,000 by 1,000). `worst_case` only reads the table once.
 
 NOTES.md has the finer rules.
@@ -113,7 +114,7 @@ A late report is halved once for each halving that really came since its choice,
 **Odds and choices**
 
 - Current, average and recent odds add up to exactly the total. An unavailable action gets no share, and is never chosen.
-- In the current odds, every available action gets the floor, and the rest is in proportion to positive regret, to within one share. An action without positive regret gets only the floor while an available one has some.
+- In the current odds, every available action gets the floor, and the rest is in proportion to positive regret, to within one share. If no available action has any, the rest is shared evenly by those with the highest regret. An action without positive regret gets only the floor while an available one has higher regret.
 - A choice is drawn from the current odds, and each action is drawn by exactly as many rolls as it has shares.
 - The average gives each available action its part of all the shares that past choices were made with, to within one share. The recent odds do the same, with older shares faded by the halvings.
 

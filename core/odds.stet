@@ -15,7 +15,7 @@ pub type Score = i128 where -max_score <= it <= max_score
 type Weight = i128 where 0 <= it <= max_score
 
 // Gives each available action the floor, and divides the other shares in proportion to the
-// positive scores. If no available action has one, they're divided evenly.
+// positive scores. If no available action has one, those with the highest score share them evenly.
 pub fn from_scores(scores: [Score], available: [Bool], floor: Share) -> List<Share> {
   proved require scores.size == available.size <= total_shares
   proved require available.has(true) and floor * scores.size <= total_shares
@@ -47,12 +47,22 @@ fn weights_of(scores: [Score], available: [Bool]) -> List<Weight> {
   proved require scores.size == available.size and available.has(true)
 
   spec whole = positive_total(scores, available, scores.size)
+  spec top = top_score(scores, available, scores.size)
 
   claim result.size == scores.size and result.sum() > 0
   claim result.sum()
-    == if whole > 0 { whole } else { available.count(is_available => is_available) }
+    == if whole > 0 { whole } else { count_at(top, scores, available, scores.size) }
   claim every i, weight in result {
-    weight == if not available[i] { 0 } else if whole > 0 { max(scores[i], 0) } else { 1 }
+    weight
+      == if not available[i] {
+        0
+      } else if whole > 0 {
+        max(scores[i], 0)
+      } else if scores[i] == top {
+        1
+      } else {
+        0
+      }
   }
 
   var weights = List<Weight>()
@@ -65,7 +75,33 @@ fn weights_of(scores: [Score], available: [Bool]) -> List<Weight> {
   }
 
   if weights.any(weight => weight > 0) { return weights }
-  available.map(is_available => if is_available { 1 } else { 0 })
+  ones_at_the_top(scores, available)
+}
+
+// Gives a weight of 1 to each available action that has the highest score among them.
+fn ones_at_the_top(scores: [Score], available: [Bool]) -> List<Weight> {
+  proved require scores.size == available.size and available.has(true)
+
+  spec top = top_score(scores, available, scores.size)
+
+  claim result.size == scores.size
+    and result.sum() == count_at(top, scores, available, scores.size) > 0
+  claim every i, weight in result {
+    weight == if available[i] and scores[i] == top { 1 } else { 0 }
+  }
+
+  var highest: Score = -max_score
+  for at, score in scores {
+    invariant highest == top_score(scores, available, at)
+
+    if available[at] { highest = max(highest, score) }
+  }
+
+  List<Weight>.filled_by(scores.size, i => if available[i] and scores[i] == highest {
+    1
+  } else {
+    0
+  })
 }
 
 // Divides the shares in proportion to the weights. What's lost in rounding one down is carried to
@@ -159,19 +195,22 @@ pub spec fn is_part(share: Int, count: Int, part: Int, whole: Int) -> Bool {
 }
 
 // Whether the shares above the floor are in proportion to the available actions' positive scores,
-// or are even if there are none.
+// or if there are none, are even among the available actions with the highest score.
 pub spec fn is_matched(shares: [Share], scores: [Score], available: [Bool], floor: Int) -> Bool {
   players = available.count(is_available => is_available)
   spare = total_shares - floor * players
   whole = positive_total(scores, available, scores.size)
+  top = top_score(scores, available, scores.size)
 
   shares.size == scores.size == available.size and every i, share in shares {
     if not available[i] {
       share == 0
     } else if whole > 0 {
       is_part(share - floor, spare, max(scores[i], 0), whole)
+    } else if scores[i] == top {
+      is_part(share - floor, spare, 1, count_at(top, scores, available, scores.size))
     } else {
-      is_part(share - floor, spare, 1, players)
+      share == floor
     }
   }
 }
@@ -180,4 +219,24 @@ pub spec fn is_matched(shares: [Share], scores: [Score], available: [Bool], floo
 pub spec fn positive_total(scores: [Score], available: [Bool], count: Int) -> Int {
   range_list(0, count)
     .sum(i => if available.get(i) == true { max(scores.get(i) else 0, 0) } else { 0 })
+}
+
+// The highest score of an available action, among the first `count` actions.
+pub spec fn top_score(scores: [Score], available: [Bool], count: Int) -> Int {
+  claim every i in 0..count { available.get(i) != true or (scores.get(i) else 0) <= result }
+  claim (any i in 0..count { available.get(i) == true }) == any i in 0..count {
+    available.get(i) == true and (scores.get(i) else 0) == result
+  }
+
+  claim (any i in 0..count { available.get(i) == true }) or result == -max_score
+
+  if count <= 0 { return -max_score }
+  before = top_score(scores, available, count - 1)
+  if available.get(count - 1) == true { max(before, scores.get(count - 1) else 0) } else { before }
+}
+
+// How many available actions have this score, among the first `count` actions.
+pub spec fn count_at(score: Int, scores: [Score], available: [Bool], count: Int) -> Int {
+  range_list(0, count)
+    .sum(i => if available.get(i) == true and (scores.get(i) else 0) == score { 1 } else { 0 })
 }

@@ -3,8 +3,15 @@ expect from_scores([3, -5, 1], [true; 3], 0) == [750_000, 0, 250_000]
 expect from_scores([3, 0, 1], [true; 3], 100_000) == [625_000, 100_000, 275_000]
 expect from_scores([3, 0, 1], [false, true, true], 100_000) == [0, 100_000, 900_000]
 
-test "an unavailable action's score doesn't stop the others from sharing evenly" {
-  expect from_scores([9, -1, -7], [false, true, true], 10) == [0, 500_000, 500_000]
+test "with no positive score available, the highest gets all but the floors" {
+  expect from_scores([9, -1, -7], [false, true, true], 10) == [0, 999_990, 10]
+  expect from_scores([-1, 0, -7], [true; 3], 0) == [0, total_shares, 0]
+  expect from_scores([-max_score, -max_score], [false, true], 0) == [0, total_shares]
+}
+
+test "those that tie for the highest share evenly, and a remainder lands on no other" {
+  expect from_scores([9, -1, -1], [false, true, true], 10) == [0, 500_000, 500_000]
+  expect from_scores([-2, -3, -2, -2, -3], [true; 5], 0) == [333_333, 0, 333_333, 333_334, 0]
 }
 
 test "a remainder never lands on an action without a positive score" {

@@ -113,10 +113,11 @@ fn recent_sum_for(history: [Round], events: [Event], action: Int) -> i128 {
 fn odds_for(scores: [i128], is_open: [Bool; 4], floor: Int) -> List<Int> {
   open = [0, 1, 2, 3].filter(action => is_open[action])
   favored = open.filter(action => scores[action] > 0)
+  leaders = open.filter(action => open.all(other => scores[other] <= scores[action]))
   weights = List<i128>.filled_by(4, action => {
     if favored.has(action) {
       scores[action]
-    } else if favored.is_empty() and is_open[action] {
+    } else if favored.is_empty() and leaders.has(action) {
       1
     } else {
       0
