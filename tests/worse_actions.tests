@@ -47,3 +47,24 @@ test "once payoffs have been steady for long, only the best available actions ar
     }
   }
 }
+
+test "with a floor, a very bad action doesn't hide which of the others is best" {
+  var rng = random.new(1)
+  var mixer = Mixer<Action>.new(Action.all, floor: 16_666, id: 1, half_life: each(none, 1000))
+  for round in 1..=100_000 {
+    if round >= 100 { expect mixer.current_odds() == [966_668, 16_666, 16_666] }
+    mixer.report_all(mixer.choose(rng.below(total_shares)), [10, 0, -1000])
+  }
+}
+
+test "with lone payoffs too, the best action is found beside a very bad one" {
+  var rng = random.new(each(1..=5)), best_count = 0
+  var mixer = Mixer<Action>.new(Action.all, floor: 16_666, id: 1)
+  for round in 1..=100_000 {
+    choice = mixer.choose(rng.below(total_shares))
+    if round > 50_000 and choice.action == :a { best_count += 1 }
+    mixer.report_payoff(choice, [10, 0, -1000][Int(choice.action)])
+  }
+
+  expect best_count > 47_500
+}
