@@ -304,6 +304,14 @@ pub fn Mixer.report_all(edit self, choice: Choice<Action>, payoffs: [Int]) fails
     }
   }
 
+  // Exploring is never a reason for regret: an action gains none if it paid no more than each that
+  // had shares beyond the floor.
+  claim if succeeds and (old @pending).get(choice) is some(made) {
+    every i, after in @regret {
+      if made.favored_none_worse(payoffs, payoffs[i], @floor) { after <= (old @regret)[i] }
+    }
+  }
+
   claim if succeeds { not @pending.has(choice) and @keeps_others(old self, choice) }
 
   @check_own(choice)

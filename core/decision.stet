@@ -54,6 +54,12 @@ pub spec fn Decision.missed_gain(self, payoffs: [Int], i: Int) -> Int {
   (payoffs.get(i) else 0) * total_shares - odds.weighted_sum(@shares, payoffs, @shares.size)
 }
 
+// Whether some action had shares beyond the floor, and each that did was paid at least this.
+pub spec fn Decision.favored_none_worse(self, payoffs: [Int], payoff: Int, floor: Int) -> Bool {
+  (any share in @shares { share > floor })
+    and every i, share in @shares { share <= floor or (payoffs.get(i) else 0) >= payoff }
+}
+
 // Estimates the same gains from the chosen action's payoff alone. That payoff less the baseline is
 // divided by the chance of choosing it, and the others are taken to have paid the baseline, so that
 // on average each counts as what it is. `first` is the first lone payoff that the mixer accepts,

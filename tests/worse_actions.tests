@@ -28,13 +28,17 @@ test "with a half-life and no floor, a mixer never goes back to a bad action" {
 type Payoff = Int where -50 <= it <= 50
 type ShortHalfLife = Int where 1 <= it <= 200
 
-test "once payoffs have been steady for long, only the best available actions are played" (
+// Each of these leaves four actions some shares to compete for.
+type Floor = Int where 0 <= it < 250_000
+
+test "once payoffs have been steady for long, all but the best available actions get the floor" (
   payoffs: [Payoff; 4],
+  floor: Floor,
   half_life: ShortHalfLife?,
 ) {
   actions: List<Int> = [0, 1, 2, 3]
   paid = payoffs.map(payoff => Int(payoff))
-  var mixer = Mixer<Int>.new(actions, floor: 0, id: 1, half_life)
+  var mixer = Mixer<Int>.new(actions, each(0, floor), id: 1, half_life)
   for _ in 0..1000 { mixer.report_all(mixer.choose(0), paid) }
 
   // Each bit leaves one action out.
@@ -43,7 +47,7 @@ test "once payoffs have been steady for long, only the best available actions ar
     open = actions.filter(action => not closed.has(action))
     odds = mixer.current_odds(closed)
     for action in open {
-      if open.any(other => paid[other] > paid[action]) { expect odds[action] == 0 }
+      if open.any(other => paid[other] > paid[action]) { expect odds[action] == mixer.floor }
     }
   }
 }
