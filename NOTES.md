@@ -24,8 +24,9 @@ None.
 - Payoffs are whole numbers, and any Int will do. Regret is kept in millionths of a payoff. A report that would take a regret beyond the range of an Int, either way, even after what it adds has faded, is refused, and its choice stays pending. None is refused because the payoffs add up to too much.
 - The report of a round in which an action was unavailable leaves that action's regret as it was.
 - Negative regret is kept, and has to be worked off before the action is favored again. Without a half-life it stays exact, and stops at no limit. So an action that's always worse at last reaches the end of an Int's range, and every report that would lower it is refused from then on. That takes 9 million rounds if it's worse by 10^12 a round.
-- When every payoff is reported, the missed gain is measured against the payoff to be expected from the odds of that choice, and not that of the action that happened to be drawn.
-- A lone payoff, one that's reported without the others, is measured from a baseline. The payoff less the baseline is divided by its action's chance, rounded toward 0 at the millionth, and the other available actions are taken to have paid the baseline.
+- An available action's *part* in a choice is its shares beyond the floor, divided by all such shares, as they were at that choice. If the floors took every share, the parts are even.
+- A full report adds to each available action's regret its payoff, less the mean of the payoffs weighted by the parts. That mean is rounded toward minus infinity at the millionth. Which action happened to be drawn doesn't matter.
+- A lone payoff, one that's reported without the others, is measured from a baseline. The payoff less the baseline is divided by its action's whole chance, floor included, and the chosen action gains that quotient. Every available action, the chosen one too, loses the exact quotient times the chosen action's part. Each of the two amounts is rounded toward 0 at the millionth.
 - A choice's baseline is fixed when the choice is made. It's the mean of the lone payoffs that the mixer had accepted by then, as any halvings have left them, rounded toward minus infinity at the millionth. Full reports, abandoned choices and refused calls add nothing to the mean.
 - If the mixer had accepted none by then, the baseline is the first lone payoff that it ever accepts. That first one changes no regret, though it settles its choice and joins the mean.
 - A lone payoff is accepted with a floor of 0, though an action can then be shut out for good.

@@ -43,7 +43,7 @@ Odds are lists of whole-number shares, in the order of the actions, that add up 
 
 | Call | What it does |
 |-|-|
-| `Mixer<Action>.new(actions, floor, id, half_life)` | Starts with no regret. Each available action always gets at least `floor` shares. The `id` is any Int, and has no effect on the odds. The `half_life` is optional, and lets old rounds fade (see below). |
+| `Mixer<Action>.new(actions, floor, id, half_life)` | Starts with no regret. Each available action always gets at least `floor` shares. Regret is measured against the shares beyond the floor, so what exploring costs doesn't count as a missed gain. The `id` is any Int, and has no effect on the odds. The `half_life` is optional, and lets old rounds fade (see below). |
 | `set_half_life(half_life)` | Changes the half-life in mid-play, or gives one to a mixer that had none. |
 | `choose(roll)` | Draws an action, given a random number from 0 to 999,999. It returns a `Choice`, whose `action` is the one to play, and whose `mixer_id` is the mixer's `id`. |
 | `report_payoff(choice, payoff)` | Learns from the payoff that was received. This *lone* payoff is measured from a *baseline*, the mean of the lone payoffs accepted before the choice was made. The first one only sets the baseline. |

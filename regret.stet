@@ -62,6 +62,7 @@ pub type Mixer<Action: Key + Copy + Owned> {
     choice.mixer_id == @id
       and choice.number < @choice_count
       and made.shares.size == @actions.size
+      and made.floor == @floor
       and made.halvings_before <= @halving_count
   }
   claim every pub method {
@@ -271,7 +272,7 @@ pub fn Mixer.choose(edit self, roll: Roll, unavailable: [Action] = []) -> Choice
 
   available = @availability(unavailable)
   shares = odds.from_scores(@regret, available, @floor)
-  made = Decision.new(shares, available, @lone_payoffs.mean(), @halving_count, roll)
+  made = Decision.new(shares, available, @floor, @lone_payoffs.mean(), @halving_count, roll)
   choice = Choice { mixer_id: @id, number: @choice_count, action: @actions[made.chosen] }
   @choice_count += 1
   @since_halving += 1

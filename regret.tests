@@ -86,7 +86,7 @@ test "a payoff is divided by the chance that its action had" {
   expect regrets_of(mixer) == ["6.000000", "-6.000000", "0.000000"]
   expect mixer.current_odds() == [800_000, 100_000, 100_000]
   mixer.report_payoff(mixer.choose(total_shares - 1), 2)  // The baseline is now 3.
-  expect regrets_of(mixer) == ["7.000000", "-5.000000", "-9.000000"]
+  expect regrets_of(mixer) == ["6.000000", "-6.000000", "-10.000000"]
 }
 
 test "a late payoff is weighted by the odds that it was chosen with" {

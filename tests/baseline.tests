@@ -26,7 +26,7 @@ test "a lone payoff is measured from the mean of the earlier ones, wherever that
   expect mixer.current_odds() == [990_000, 10_000]
 
   play(edit mixer, 0, :a, center + 1)
-  expect regrets_of(mixer) == ["2.010101", "-3.000000"]
+  expect regrets_of(mixer) == ["2.000000", "-3.010101"]
 }
 
 test "choices made before any lone payoff are measured from the first, and the mean rounds down" {
@@ -42,7 +42,7 @@ test "choices made before any lone payoff are measured from the first, and the m
 
   // The baseline is 12.333333, or -87.666667.
   play(edit mixer, 0, :a, 12 + shift)
-  expect regrets_of(mixer) == ["6.996633", "-6.666667"]
+  expect regrets_of(mixer) == ["7.000000", "-6.663300"]
 }
 
 test "a baseline is fixed when the choice is made, so the reports' order doesn't matter" {

@@ -96,17 +96,17 @@ test "a half-life below 1 is refused, and the largest stops the fading" {
 test "a half-life that's set later fades the lone payoffs from before it" {
   var mixer = new_mixer(none)
   for payoff in [10, 14, 13] { mixer.report_payoff(mixer.choose(0), payoff) }
-  expect regrets_of(mixer) == ["4.010101", "-5.000000"]
+  expect regrets_of(mixer) == ["4.000000", "-5.010101"]
 
   mixer.set_half_life(4)
   mixer.abandon(mixer.choose(0))
-  expect regrets_of(mixer) == ["2.005050", "-2.500000"]
+  expect regrets_of(mixer) == ["2.000000", "-2.505050"]
   mixer.report_payoff(mixer.choose(0), 20)
-  expect regrets_of(mixer) == ["2.082491", "-10.166667"]
+  expect regrets_of(mixer) == ["2.000000", "-10.249158"]
 
   // The baseline is now 14.888888.
   mixer.report_payoff(mixer.choose(0), 12)
-  expect regrets_of(mixer) == ["2.053311", "-7.277779"]
+  expect regrets_of(mixer) == ["2.000000", "-7.331090"]
 }
 
 test "a shorter half-life doesn't age a pending choice by halvings that never came" {

@@ -19,15 +19,15 @@ test "a half-life is any Int from 1 up, and can be read" {
 
 test "a halving follows any choice that's due, and rounds every regret toward 0" {
   var mixer = Mixer<Action>.new(Action.all, floor: 10_000, id: 1, half_life: 2)
-  mixer.report_all(mixer.choose(0), [1, 0, 0])
-  expect regrets_of(mixer) == ["0.666667", "-0.333333", "-0.333333"]
+  mixer.report_all(mixer.choose(0), [2, 0, 0])
+  expect regrets_of(mixer) == ["1.333335", "-0.666665", "-0.666665"]
 
   before = copy mixer
   expect mixer.choose(0, Action.all) fails :nothing_available
   expect mixer == before
 
   mixer.abandon(mixer.choose(0, [:c]))
-  expect regrets_of(mixer) == ["0.333333", "-0.166666", "-0.166666"]
+  expect regrets_of(mixer) == ["0.666667", "-0.333332", "-0.333332"]
   expect mixer.average_odds() == [661_666, 171_667, 166_667]
   expect mixer.recent_odds() == [661_666, 171_666, 166_668]
   expect mixer.recent_odds([:a]) == [0, 507_387, 492_613]
@@ -43,7 +43,7 @@ fn after_three_rounds() -> Mixer<Action> {
   second = mixer.choose(0)
   expect regrets_of(mixer) == ["0.250000", "-0.250000"]
   mixer.report_all(second, [0, 1])
-  expect regrets_of(mixer) == ["0.245000", "0.245000"]
+  expect regrets_of(mixer) == ["0.250000", "0.250000"]
 
   mixer.report_all(mixer.choose(0), [4, 0])
   mixer
@@ -51,7 +51,7 @@ fn after_three_rounds() -> Mixer<Action> {
 
 test "the halving just after a choice halves what its report adds" {
   mixer = after_three_rounds()
-  expect regrets_of(mixer) == ["2.245000", "-1.755000"]
+  expect regrets_of(mixer) == ["2.250000", "-1.750000"]
   expect mixer.average_odds() == [663_333, 336_667]
   expect mixer.recent_odds() == [622_500, 377_500]
 }
@@ -59,7 +59,7 @@ test "the halving just after a choice halves what its report adds" {
 test "without a half-life, nothing fades" {
   var mixer = new_mixer(none)
   for payoffs in [[1, 0], [0, 1], [4, 0]] { mixer.report_all(mixer.choose(0), payoffs) }
-  expect regrets_of(mixer) == ["2.490000", "-1.510000"]
+  expect regrets_of(mixer) == ["2.500000", "-1.500000"]
   expect mixer.average_odds() == [663_333, 336_667]
   expect mixer.recent_odds() == [663_333, 336_667]
 }
@@ -116,17 +116,17 @@ test "a halving leaves the baseline where it is, and later payoffs move it more"
   shift = each(0, -100, 9_000_000_000_000_000_000, -9_000_000_000_000_000_000)
   var mixer = new_mixer(4)
   for payoff in [10, 14, 13] { mixer.report_payoff(mixer.choose(0), payoff + shift) }
-  expect regrets_of(mixer) == ["4.010101", "-5.000000"]
+  expect regrets_of(mixer) == ["4.000000", "-5.010101"]
 
   // The baseline is 12.333333.
   fourth = mixer.choose(0)
-  expect regrets_of(mixer) == ["2.005050", "-2.500000"]
+  expect regrets_of(mixer) == ["2.000000", "-2.505050"]
   mixer.report_payoff(fourth, 20 + shift)
-  expect regrets_of(mixer) == ["2.043770", "-6.333333"]
+  expect regrets_of(mixer) == ["2.000000", "-6.377104"]
 
   // It's now 14.888888, the mean of 20 and two payoffs of 12.333333.
   mixer.report_payoff(mixer.choose(0), 12 + shift)
-  expect regrets_of(mixer) == ["2.014590", "-3.444445"]
+  expect regrets_of(mixer) == ["2.000000", "-3.459036"]
 }
 
 test "a lone payoff joins the mean in full, however late" {

@@ -16,11 +16,17 @@ fn report(edit mixer: Mixer<Int>, ours: Choice<Int>, theirs: Choice<Int>, feedba
 }
 
 // Two mixers play each other, and hear of each round `delay` rounds later.
-fn loss_after_match(feedback: Feedback, floor: regret.Share, delay: Int, seed: Int) -> F64 {
+fn loss_after_match(
+  feedback: Feedback,
+  floor: regret.Share,
+  delay: Int,
+  seed: Int,
+  rounds: Int = 50_000,
+) -> F64 {
   var rng = random.new(seed), waiting = Deque<(Choice<Int>, Choice<Int>)>()
   var first = Mixer<Int>.new([0, 1, 2], floor, id: 1)
   var second = Mixer<Int>.new([0, 1, 2], floor, id: 2)
-  for _ in 0..50_000 {
+  for _ in 0..rounds {
     waiting.push_back(
       (first.choose(rng.below(total_shares)), second.choose(rng.below(total_shares)))
     )
@@ -42,7 +48,13 @@ test "the average becomes hard to exploit when every payoff is reported" {
 }
 
 test "the average becomes hard to exploit from the received payoffs alone" {
-  expect loss_after_match(:own_payoff, 30_000, delay: each(0, 10), seed: each(1, 2)) < 0.06
+  expect loss_after_match(
+    :own_payoff,
+    30_000,
+    delay: each(0, 10),
+    seed: each(1, 2),
+    rounds: 100_000,
+  ) < 0.042
 }
 
 test "a rival's habit is punished, and so is the next one" {

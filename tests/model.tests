@@ -15,6 +15,7 @@ type Outcome = received(i32) | all_paid([i32; 4]) | abandoned
 data Round {
   odds: List<Int>,
   is_open: [Bool; 4],
+  floor: Int,
   played: Int,
   baseline: i128?,
   outcome: Outcome? = none,
@@ -59,20 +60,23 @@ fn gain_for(history: [Round], events: [Event], round: Round, action: Int) -> i12
   outcome = round.outcome else return 0
   if not round.is_open[action] { return 0 }
 
-  var sum: i128 = 0
+  open = [0, 1, 2, 3].filter(other => round.is_open[other])
+  spare = total - round.floor * open.size
+  whole: i128 = if spare == 0 { open.size } else { spare }
+  parts = round.odds.map(share => if spare == 0 { 1 } else { share - round.floor })
   match outcome {
     :received(payoff) => {
       measured = total * payoff - (round.baseline else first_lone_payoff(history, events))
-      if action == round.played { sum += total * measured / round.odds[action] }
-      sum -= measured
+      share = round.odds[round.played]
+      gained = if action == round.played { total * measured / share } else { 0 }
+      gained - total * measured * parts[round.played] / (whole * share)
     }
-    :all_paid(payoffs) => for other, share in round.odds {
-      sum += (i128(payoffs[action]) - payoffs[other]) * share
+    :all_paid(payoffs) => {
+      mean = open.sum(other => total * payoffs[other] * parts[other]).floor_div(whole)
+      total * payoffs[action] - mean
     }
-    :abandoned => {}
+    :abandoned => 0
   }
-
-  sum
 }
 
 fn regret_for(history: [Round], events: [Event], action: Int) -> i128 {
@@ -187,7 +191,14 @@ fn replay<Action: Key + Copy + Owned>(
         choices.push(mixer.choose(roll, closed))
         expect choices.last()
           == Choice { mixer_id: id, number: history.size, action: actions[played] }
-        history.push(Round { odds, is_open, played, baseline: baseline_after(history, events) })
+        history.push(Round {
+          odds,
+          is_open,
+          floor,
+          played,
+          baseline: baseline_after(history, events),
+        })
+
         events.push(:chose(history.size - 1))
         since_halving += 1
         if in_force is some(period) and since_halving >= period {

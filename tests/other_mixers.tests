@@ -25,7 +25,7 @@ test "a choice made at 99% isn't taken for another mixer's, made at 1%" {
   expect regrets_of(second) == ["-0.500000", "0.500000"] and second.pending_count() == 1
 
   second.report_all(own, [0, 1])
-  expect regrets_of(second) == ["-1.490000", "0.510000"]
+  expect regrets_of(second) == ["-1.500000", "0.500000"]
   expect first.report_payoff(stray, 1) succeeds
 }
 

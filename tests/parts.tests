@@ -1,0 +1,79 @@
+// Worked examples of how missed gain is measured against a choice's shares beyond the floor.
+
+import regret { Mixer }
+
+type Action = a | b | c
+
+fn regrets_of(mixer: Mixer<Action>) -> List<Text> { mixer.regrets().map(regret => "{regret}") }
+
+fn after_first_report() -> Mixer<Action> {
+  var mixer = Mixer<Action>.new(Action.all, floor: 100_000, id: 1)
+  mixer.report_all(mixer.choose(0), [10, 0, -1000])
+  mixer
+}
+
+test "a full report is measured from the mean of the payoffs, weighted by the parts" {
+  var mixer = after_first_report()
+  expect regrets_of(mixer) == ["340.000958", "330.000958", "-669.999042"]
+  expect mixer.current_odds() == [455_223, 444_777, 100_000]
+
+  mixer.report_all(mixer.choose(0), [10, 0, -1000])
+  expect regrets_of(mixer) == ["344.926344", "324.926344", "-1675.073656"]
+}
+
+test "an unavailable action has no part" {
+  var mixer = after_first_report()
+  mixer.report_all(mixer.choose(0, [:b]), [1, 2, 3])
+  expect regrets_of(mixer) == ["340.000958", "330.000958", "-667.999042"]
+}
+
+test "a lone payoff is divided by its whole chance, and every action loses the chosen one's part" {
+  var mixer = Mixer<Action>.new([:a, :b], floor: 100_000, id: 1)
+  for (roll, payoff, regrets) in [
+    (0, 10, "0.000000 0.000000"),
+    (0, 14, "4.000000 -4.000000"),
+    (999_999, 3, "4.000000 -94.000000"),
+    (0, 13, "4.000000 -98.444444"),
+    (0, 5, "4.000000 -92.888889"),
+  ] {
+    mixer.report_payoff(mixer.choose(roll), payoff)
+    expect regrets_of(mixer).join(" ") == regrets
+  }
+}
+
+test "the lone payoff of an action that had only the floor changes no other's regret" {
+  var mixer = after_first_report()
+  for payoff in [10, 3] { mixer.report_payoff(mixer.choose(0), payoff) }
+  expect regrets_of(mixer) == ["332.427154", "337.804232", "-662.195768"]
+
+  mixer.report_payoff(mixer.choose(999_999), 8)
+  expect regrets_of(mixer) == ["332.427154", "337.804232", "-647.195768"]
+}
+
+test "if the floors took every share, the parts are even" {
+  var mixer = Mixer<Action>.new([:a, :b], floor: 500_000, id: 1)
+  mixer.report_all(mixer.choose(0), [8, 0])
+  expect regrets_of(mixer) == ["4.000000", "-4.000000"]
+
+  for payoff in [10, 14] { mixer.report_payoff(mixer.choose(0), payoff) }
+  expect regrets_of(mixer) == ["8.000000", "-8.000000"]
+}
+
+test "a single share beyond the floors is the whole of the parts" {
+  var mixer = Mixer<Action>.new(Action.all, floor: 333_333, id: 1)
+  expect mixer.current_odds() == [333_333, 333_333, 333_334]
+  mixer.report_all(mixer.choose(0), [Int.max_value(), -Int.max_value(), 0])
+  expect regrets_of(mixer) == ["{Int.max_value()}.000000", "{-Int.max_value()}.000000", "0.000000"]
+}
+
+test "with no positive regret available, the highest has the odds but not the average" {
+  var mixer = Mixer<Action>.new(Action.all, floor: 10_000, id: 1)
+  var tied = copy mixer
+  mixer.report_all(mixer.choose(0), [100, 10, -50])
+  expect regrets_of(mixer) == ["80.000073", "-9.999927", "-69.999927"]
+  expect mixer.current_odds([:a]) == [0, 990_000, 10_000]
+  expect mixer.average_odds([:a]) == [0, 499_999, 500_001]
+
+  tied.report_all(tied.choose(0), [100, 10, 10])
+  expect tied.current_odds([:a]) == [0, 500_000, 500_000]
+}
