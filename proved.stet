@@ -4,6 +4,7 @@
 // of a mixer with each common kind of action. A rule about several calls is a function that makes
 // them.
 
+import ./core/decision { Decision }
 import ./core/fading
 import ./core/shift
 import ./regret { Choice, Judged, Mixer, Problem, Roll, Share, total_shares }
@@ -106,8 +107,9 @@ fn settles_twice<Action: Key + Copy + Owned>(
 }
 
 // Whatever happens in between, a payoff is measured from the mean just before the choice, and is
-// divided by the share that `current_odds` gave its action then. What it adds is halved once for
-// each halving since. An action that was unavailable then keeps its regret.
+// divided by the share that `current_odds` gave its action then. Each available action loses that
+// quotient times the chosen one's part of the shares beyond the floor. What it adds is halved once
+// for each halving since. An action that was unavailable then keeps its regret.
 fn pay_late<Action: Key + Copy + Owned>(
   edit mixer: Mixer<Action>,
   roll: Roll,
@@ -146,18 +148,39 @@ fn pay_late<Action: Key + Copy + Owned>(
     (mixer.tally().first else 0) * total_shares
   }
 
+  spec excess = payoff * total_shares - baseline
+  spec share = if made is some(decision) { decision.shares[decision.chosen] } else { 0 }
+  spec lost = lost_by_all(excess, share, mixer.floor, mixer.allowed(unavailable))
+  prove made is some(decision)
+    and decision.floor == mixer.floor
+    and decision.available == mixer.allowed(unavailable)
+  proof is_what_all_lose(made, excess)
+
   proof_only(
     every i,
     action in mixer.actions {
       gain = after[i].millionths - before[i].millionths
-      excess = payoff * total_shares - baseline
       if action == choice.action {
-        shares[i] > 0 and gain == fading.halved(excess * total_shares / shares[i] - excess, age)
+        shares[i] == share > 0 and gain == fading.halved(excess * total_shares / share - lost, age)
       } else {
-        gain == if unavailable.has(action) { 0 } else { fading.halved(-excess, age) }
+        gain == if unavailable.has(action) { 0 } else { fading.halved(-lost, age) }
       }
     },
   )
+}
+
+// If the floors took every share, the chosen action's part is its chance, and the two cancel.
+spec fn lost_by_all(excess: Int, share: Int, floor: Int, available: [Bool]) -> Int {
+  spare = total_shares - floor * available.count(is_available => is_available)
+  if spare <= 0 { return excess }
+  excess * total_shares * (share - floor) / (max(share, 1) * spare)
+}
+
+proof fn is_what_all_lose(made: Decision?, excess: Int) {
+  claim if made is some(decision) {
+    decision.lost(excess)
+      == lost_by_all(excess, decision.shares[decision.chosen], decision.floor, decision.available)
+  }
 }
 
 // In millionths, rounded down.
@@ -273,20 +296,25 @@ fn choose_alike<Action: Key + Copy + Owned>(
 
   proof shift.moves_the_mean(shifted.tally(), plain.tally(), amount)
   proof shift.survives_a_halving(shifted.tally(), plain.tally(), amount)
-  prove if shifted.leaves_a_choice(unavailable) {
-    shifted.current_odds(unavailable) == plain.current_odds(unavailable)
-  }
+  our_odds: List<Share>? = shifted.current_odds(unavailable) catch _ { none }
+  their_odds: List<Share>? = plain.current_odds(unavailable) catch _ { none }
+  prove our_odds == their_odds
+  prove shifted.allowed(unavailable) == plain.allowed(unavailable)
+  spec available = plain.allowed(unavailable)
 
   ours: Choice<Action>? = shifted.choose(roll, unavailable) catch _ { none }
   theirs: Choice<Action>? = plain.choose(roll, unavailable) catch _ { none }
   prove (ours is none) == (theirs is none)
   prove shifted.has_just_halved() == plain.has_just_halved()
   prove shift.of_tally(shifted.tally(), plain.tally(), amount)
-  prove if ours is some(a) and theirs is some(b) {
+  prove if ours is some(a) {
     shifted.remembered(a) is some(moved)
-      and plain.remembered(b) is some(made)
-      and moved.shares == made.shares
-      and moved.available == made.available
+      and our_odds == moved.shares
+      and moved.available == available
+  }
+
+  prove if theirs is some(b) {
+    plain.remembered(b) is some(made) and their_odds == made.shares and made.available == available
   }
 
   prove if ours is some(a) and theirs is some(b) {

@@ -508,7 +508,7 @@ fn Mixer.availability(self, unavailable: [Action]) -> List<Bool> fails Problem {
 
 // The claims above are written in terms of these definitions, which are never compiled.
 
-spec fn Mixer.allowed(self, unavailable: [Action]) -> [Bool] {
+internal spec fn Mixer.allowed(self, unavailable: [Action]) -> [Bool] {
   @actions.map(action => not unavailable.has(action))
 }
 

@@ -1,5 +1,7 @@
 // What's remembered of a choice until its payoff comes, and the regret that the payoff causes.
 
+part proofs/decision
+
 import ./baseline { Baseline }
 import ./odds { Roll, Score, Share, total_shares }
 
@@ -18,6 +20,7 @@ pub type Decision {
   claim every i, share in @shares {
     if @available[i] { share >= @floor } else { share == 0 }
   }
+  claim @floor * @available.count(is_available => is_available) <= total_shares
   claim @chosen < @shares.size and @shares[@chosen] > 0
 
 // What one round adds to an action's regret, in millionths of a payoff.
@@ -32,6 +35,7 @@ pub fn Decision.new(
   roll: Roll,
 ) -> Decision {
   proved require shares.size == available.size <= total_shares and shares.sum() == total_shares
+  proved require floor * available.count(is_available => is_available) <= total_shares
   proved require every i, share in shares {
     if available[i] { share >= floor } else { share == 0 }
   }
@@ -63,9 +67,13 @@ fn Decision.mean_of(self, payoffs: [Int]) -> Baseline {
 
   claim result == @mean_payoff(payoffs)
 
+  proof parts_add_up(self, @shares.size)
   parts = @parts()
   var sum: i128 = 0
   for i, payoff in payoffs {
+    invariant sum == @weighed(payoffs, i) and 0 <= @part_total(i) <= i * total_shares
+    invariant Int.min_value() * @part_total(i) <= sum <= Int.max_value() * @part_total(i)
+
     if @available[i] { sum += i128(payoff) * (@shares[i] - parts.left_out) }
   }
 
@@ -79,6 +87,13 @@ pub fn Decision.gains_from_all(self, payoffs: [Int]) -> List<Gain> {
 
   claim result.size == @shares.size
   claim every i, gain in result { gain == @missed_gain(payoffs, i) }
+  claim every i, gain in result {
+    if @favored_none_worse(payoffs, payoffs[i], @floor) { gain <= 0 }
+  } by {
+    if @favored_none_worse(payoffs, payoffs[i], @floor) {
+      mean_is_at_least(self, payoffs, payoffs[i])
+    }
+  }
 
   mean = @mean_of(payoffs)
   List<Gain>.filled_by(payoffs.size, i => {
@@ -116,7 +131,7 @@ pub fn Decision.gains_from_one(self, payoff: Int, first: Int) -> List<Gain> {
 
 pub spec fn Decision.estimated_gain(self, payoff: Int, first: Int, i: Int) -> Int {
   excess = payoff * total_shares - if @baseline is some(mean) { mean } else { first * total_shares }
-  lost = excess * total_shares * @part(@chosen) / (@shares[@chosen] * @whole())
+  lost = @lost(excess)
   if i == @chosen {
     excess * total_shares / @shares[@chosen] - lost
   } else if @available.get(i) == true {
@@ -124,6 +139,11 @@ pub spec fn Decision.estimated_gain(self, payoff: Int, first: Int, i: Int) -> In
   } else {
     0
   }
+}
+
+// What every available action loses by a lone payoff that's this far above its baseline.
+pub spec fn Decision.lost(self, excess: Int) -> Int {
+  excess * total_shares * @part(@chosen) / (@shares[@chosen] * @whole())
 }
 
 // Returns none if a regret would no longer fit.
@@ -159,6 +179,8 @@ pub spec fn Decision.whole(self) -> Int {
 pub spec fn Decision.part(self, i: Int) -> Int {
   if @available.get(i) == true { (@shares.get(i) else 0) - @left_out() } else { 0 }
 }
+
+pub spec fn Decision.part_total(self, count: Int) -> Int { range_list(0, count).sum(i => @part(i)) }
 
 // The sum of part times payoff, over the first `count` actions.
 pub spec fn Decision.weighed(self, payoffs: [Int], count: Int) -> Int {

@@ -3,7 +3,7 @@
 
 import ./baseline { Baseline, Tally }
 import ./decision { Decision }
-import ./odds { Share, total_shares }
+import ./odds { total_shares }
 
 // Each of these says whether `shifted` is as `plain` would be if every payoff were `amount` more.
 
@@ -23,6 +23,7 @@ pub spec fn of_decision(shifted: Decision?, plain: Decision?, amount: Int) -> Bo
   shifted is some(moved)
     and moved.shares == made.shares
     and moved.available == made.available
+    and moved.floor == made.floor
     and moved.halvings_before == made.halvings_before
     and moved.chosen == made.chosen
     and of_baseline(moved.baseline, made.baseline, amount)
@@ -87,16 +88,34 @@ pub proof fn keeps_missed_gains(
     every i in 0..made.shares.size { moved.missed_gain(more, i) == made.missed_gain(payoffs, i) }
   }
 
-  if plain is some(made) and payoffs.size == made.shares.size {
-    moves_the_sum(made.shares, more, payoffs, amount, payoffs.size)
+  if shifted is some(moved) and plain is some(made) and payoffs.size == made.shares.size {
+    decision.parts_add_up(made, payoffs.size)
+    moves_the_sum(moved, made, more, payoffs, amount, payoffs.size)
+    prove made.part_total(payoffs.size) == made.whole() == moved.whole()
+    moves_the_quotient(made.weighed(payoffs, payoffs.size), made.whole(), amount)
+    prove moved.mean_payoff(more) == made.mean_payoff(payoffs) + amount * total_shares
   }
 }
 
-proof fn moves_the_sum(shares: [Share], more: [Int], payoffs: [Int], amount: Int, count: Int) {
-  require of_payoffs(more, payoffs, amount) and 0 <= count <= shares.size == payoffs.size
+proof fn moves_the_sum(
+  moved: Decision,
+  made: Decision,
+  more: [Int],
+  payoffs: [Int],
+  amount: Int,
+  count: Int,
+) {
+  require of_payoffs(more, payoffs, amount) and 0 <= count <= payoffs.size
+  require of_decision(moved, made, amount)
 
-  claim odds.weighted_sum(shares, more, count)
-    == odds.weighted_sum(shares, payoffs, count) + amount * shares[..count].sum()
+  claim moved.weighed(more, count) == made.weighed(payoffs, count) + amount * made.part_total(count)
 
-  if count > 0 { moves_the_sum(shares, more, payoffs, amount, count - 1) }
+  if count > 0 { moves_the_sum(moved, made, more, payoffs, amount, count - 1) }
+}
+
+proof fn moves_the_quotient(sum: Int, whole: Int, amount: Int) {
+  require whole > 0
+
+  claim ((sum + amount * whole) * total_shares).floor_div(whole)
+    == (sum * total_shares).floor_div(whole) + amount * total_shares
 }
