@@ -112,6 +112,32 @@ test "a game in which neither side needs to mix takes one pivot" (
   expect solve(moved).pivot_count == 1
 }
 
+type Stake = Int where -3 <= it <= 3
+
+// Each side picks one of 200 numbers, and the higher one wins, by an amount that may rise or fall
+// with its lead. A lead of 1 or 2 has a stake of its own, and may lose. Best play then mixes only a
+// few of the highest numbers, but the method can be led up through all the others.
+fn ladder_game(stakes: [Stake; 2], slope: Int) -> List<List<Int>> {
+  List.filled_by(200, ours => List.filled_by(200, theirs => {
+    lead = (ours - theirs).abs()
+    won = if 1 <= lead <= 2 { 10_000 * stakes[lead - 1] } else { 10_000 + slope * lead }
+    (ours - theirs).sign() * won
+  }))
+}
+
+test "a large game that needs little mixing takes few pivots, in any order" (
+  stakes: [Stake; 2],
+  seed: u64,
+) {
+  var rng = random.new(seed)
+  rising = ladder_game(stakes, slope: rng.between(-1, 1))
+  for rows in [rising, rising.reversed().map(row => row.reversed()), shuffled(rising, edit rng)] {
+    solution = solve(rows)
+    expect solution.solves(rows) and solution.value.is_zero()
+    expect solution.pivot_count <= 50
+  }
+}
+
 // Random tables almost never cycle, so these were found by a search. In each, the column of zeros
 // makes the first pivot a tie among all the rows, so that the pivots after it gain nothing.
 const cycles_on_steepest: List<List<Int>> = [
