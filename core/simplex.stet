@@ -31,6 +31,17 @@ type Tableau {
   claim @cells.size == @row_labels.size + 1
   claim every row in @cells { row.size == @column_labels.size + 1 }
 
+// The method partway through a table, so that it can be taken one pivot at a time.
+pub type Search {
+  tableau: Tableau,
+  shift: Integer,
+  pivot_count: Size = 0,
+
+  // The sets of variables that the rows have stood for since the objective last grew.
+  visited: Set<List<Int>> = Set(),
+  is_cycling: Bool = false,
+}
+
 // `rows[i][j]` is what our action i is paid against their action j.
 pub fn solve(rows: [List<Int>]) -> Solution {
   proved require rows.size > 0 and every row in rows { row.size == rows[0].size > 0 }
@@ -52,12 +63,41 @@ pub fn solve(rows: [List<Int>]) -> Solution {
 fn solve_wide(rows: [List<Int>]) -> Solution {
   proved require rows.size > 0 and every row in rows { row.size == rows[0].size > 0 }
 
+  var search = Search.new(rows, first_pivot(rows))
+  while search.advance() {}
+  search.solution()
+}
+
+// Makes the first pivot, which is at one of our best replies to one of the rival's actions.
+pub fn Search.new(rows: [List<Int>], first: (Size, Size)) -> Search {
+  proved require rows.size > 0 and every row in rows { row.size == rows[0].size }
+  proved require first.0 < rows.size and first.1 < rows[0].size
+
   shift = shift_for(rows)
   var tableau = Tableau.new(rows, shift)
-  (row, column) = first_pivot(rows)
-  tableau.pivot(row, column)
-  pivot_count = 1 + tableau.optimize()
-  Solution { ..tableau.solution(shift), pivot_count }
+  tableau.pivot(first.0, first.1)
+  Search { tableau, shift, pivot_count: 1 }
+}
+
+// Makes another pivot, or returns false if the objective can't be improved.
+pub fn Search.advance(edit self) -> Bool {
+  column = @tableau.entering_column(@is_cycling) else return false
+  row = @tableau.leaving_row(column)
+  if @tableau.bound(row).is_zero() {
+    if not @visited.add(@tableau.row_labels.sorted()) { @is_cycling = true }
+  } else {
+    @visited.clear()
+    @is_cycling = false
+  }
+
+  @tableau.pivot(row, column)
+  @pivot_count += 1
+  true
+}
+
+// This is best play once `advance` has returned false.
+pub fn Search.solution(self) -> Solution {
+  Solution { ..@tableau.solution(@shift), pivot_count: @pivot_count }
 }
 
 // At first every column is as steep as any other, and one taken by its position may be far from
@@ -116,26 +156,6 @@ fn Tableau.bound(self, row: Size) -> read Integer {
   proved require row < @cells.size
 
   @cells[row][@column_labels.size]
-}
-
-// Pivots until the objective can't be improved, and returns how many pivots that took.
-fn Tableau.optimize(edit self) -> Size {
-  // The sets of variables that the rows have stood for since the objective last grew.
-  var visited = Set<List<Int>>(), is_cycling = false, pivot_count: Size = 0
-  while @entering_column(is_cycling) is some(column) {
-    row = @leaving_row(column)
-    if @bound(row).is_zero() {
-      if not visited.add(@row_labels.sorted()) { is_cycling = true }
-    } else {
-      visited.clear()
-      is_cycling = false
-    }
-
-    @pivot(row, column)
-    pivot_count += 1
-  }
-
-  pivot_count
 }
 
 // Returns a column that improves the objective, or none at the optimum. The steepest is usually the

@@ -164,9 +164,9 @@ test "a table on which the steepest column cycles is solved" {
 
   // `solve` may start elsewhere, so this starts where the last test did.
   shift = Integer.from_int(22)
-  var tableau = Tableau.new(cycles_on_steepest, shift)
-  _ = tableau.optimize()
-  expect tableau.solution(shift).solves(cycles_on_steepest)
+  var search = Search { tableau: Tableau.new(cycles_on_steepest, shift), shift }
+  while search.advance() {}
+  expect search.solution().solves(cycles_on_steepest)
 }
 
 test "tables that cycle if either half of Bland's rule is bent are solved" {
