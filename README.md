@@ -63,7 +63,8 @@ Odds are lists of whole-number shares, in the order of the actions, that add up 
 - **Without a half-life, the baseline never forgets.** One wild lone payoff stays in the mean, and can mislead the mixer for many rounds. After a first payoff of 100,000, with the rest 99 or 101, it still favored the worse action after 20,000 rounds in 44 of 100 runs. With a half-life of 1,000, the better action had over 97% of the recent odds by then in each of 2,000 runs.
 - **The average becomes hard to exploit when the rival adapts well,** as another mixer does. Against a rival with a habit, the mixer punishes the habit, and its average is then exploitable too.
 - **One set of regrets serves all rounds, whichever actions are available.** If no available action has positive regret, the one with the highest gets every share beyond the floor. So play can be predictable while an action is left out. There's one average too, and such rounds can spoil it for the full game as well as the smaller one. Against a rival who adapts to that, keep a mixer for each set of available actions.
-- **Speed.** In bench/main.stet, a round takes about 0.2 µs with 3 actions, and 4 µs with 100. `exploitability` solves the game exactly, which for a random table of payoffs up to 1,000 takes 50 ms at 50 by 50, 3 s at 100 by 100 and 85 s at 200 by 200, and longer with larger payoffs. It's much quicker if one side has few actions (0.1 s at 30,000 by 2), or if neither needs to mix (0.2 s at 1,000 by 1,000). `worst_case` only reads the table once.
+- **Speed.** In bench/main.stet, a round takes about 0.1 µs with 3 actions, and 1.3 µs with 100. `worst_case` only reads the table once. `exploitability` solves the game exactly, which is quick if one side has few actions (20 ms at 30,000 by 2), or if best play mixes only a few. Each game of 1,000 by 1,000 in bench/number_games.stet takes about 0.1 s, in any of its orders.
+- **A large game that needs wide mixing can still take minutes.** A random table of payoffs up to 1,000 takes 50 ms at 50 by 50, 1.3 s at 100 by 100 and 70 s at 200 by 200, and longer with larger payoffs. Colonel Blotto with 30 troops on 3 fields (496 by 496) takes 25 s. The time can depend on the order of the actions, and a game that needs little mixing can be slow too, if the solver passes through wide mixes on its way there.
 
 NOTES.md has the finer rules.
 
@@ -157,8 +158,8 @@ A late report is halved once for each halving that really came since its choice,
 
 **Only tested:**
 
-- That the solver finishes, without a panic. It's tried on generated tables up to 8 by 8, and on tables that could send it round in circles. It's proved to follow the standard way out of a circle (Bland's rule) once it notices one, but noticing is only tested.
-- That the solver is quick, in whatever order the actions are listed, if one side has up to 5 actions or neither needs to mix. Other large games can take minutes in one order and under a second in another (see REVIEWS.md).
+- That the solver finishes, without a panic. It's tried on generated tables up to 8 by 8 (12 by 12 for its search among a few actions), and on tables that could send it round in circles. It's proved to follow the standard way out of a circle (Bland's rule) once it notices one, but noticing is only tested.
+- That the solver is quick, in whatever order the actions are listed, if one side has up to 5 actions or neither needs to mix. Of other large games, it's tried in three orders on those in bench/number_games.stet, and on generated ones in which the higher number wins unless its lead is small.
 - Which `Problem` is given when a call is refused for a reason other than the id, and how an `Amount` prints.
 - That the id has no effect on the odds.
 - That a lone payoff teaches on average what all of them would, if every available action has a share and the baseline was known when the choice was made.

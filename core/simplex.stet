@@ -3,6 +3,7 @@
 
 import big { Integer }
 import ./mix
+import ./shortlist { Shortlist }
 
 // Best play for both sides, and what it pays us in a round. Each number is a numerator over
 // `whole`.
@@ -12,7 +13,7 @@ pub data Solution {
   value: Integer,
   whole: Integer,
 
-  // How many passes over the table it took, which the tests keep small.
+  // How many passes over the whole table it took, which the tests keep small.
   pivot_count: Int = 0,
 }
 
@@ -63,8 +64,17 @@ pub fn solve(rows: [List<Int>]) -> Solution {
 fn solve_wide(rows: [List<Int>]) -> Solution {
   proved require rows.size > 0 and every row in rows { row.size == rows[0].size > 0 }
 
-  var search = Search.new(rows, first_pivot(rows))
-  while search.advance() {}
+  // The method can be led through every action, even if best play needs few. A shortlist seldom is,
+  // but it's slower where best play needs many. So they take turns, and the shortlist's are short.
+  first = first_pivot(rows)
+  var search = Search.new(rows, first), shortlist = Shortlist.new(rows, first)
+  turn = i128(rows.size) * rows[0].size / 10
+  while search.advance() {
+    if shortlist.work_for(turn) is some(found) {
+      return Solution { ..found, pivot_count: search.pivot_count }
+    }
+  }
+
   search.solution()
 }
 
@@ -102,7 +112,7 @@ pub fn Search.solution(self) -> Solution {
 
 // At first every column is as steep as any other, and one taken by its position may be far from
 // best play. So this takes the rival's safest action, and the safest of our best replies to it.
-fn first_pivot(rows: [List<Int>]) -> (Size, Size) {
+pub fn first_pivot(rows: [List<Int>]) -> (Size, Size) {
   proved require rows.size > 0 and every row in rows { row.size == rows[0].size > 0 }
 
   claim result.0 < rows.size and result.1 < rows[0].size

@@ -134,8 +134,19 @@ test "a large game that needs little mixing takes few pivots, in any order" (
   for rows in [rising, rising.reversed().map(row => row.reversed()), shuffled(rising, edit rng)] {
     solution = solve(rows)
     expect solution.solves(rows) and solution.value.is_zero()
-    expect solution.pivot_count <= 50
+    expect solution.pivot_count <= 20
   }
+}
+
+test "a ladder is climbed quickly even if its lowest numbers have the highest totals" {
+  var rows = ladder_game([-2, 1], slope: each(-1, 0, 1))
+  for number in 1..rows.size {
+    rows[number][0] = 1_000_000 * (rows.size - number)
+    rows[0][number] = -rows[number][0]
+  }
+
+  expect has_value(rows, 0, 1)
+  expect solve(rows).pivot_count <= 20
 }
 
 // Random tables almost never cycle, so these were found by a search. In each, the column of zeros

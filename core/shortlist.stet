@@ -1,0 +1,144 @@
+// Looks for best play among a few of each side's actions. It solves that small game, adds some of
+// the actions that would do better against its answer, and starts again, until there are none. If
+// best play mixes few actions, that's far less work than pivots over the whole table.
+
+import big { Integer }
+import ./simplex { Search, Solution }
+
+pub type Shortlist {
+  rows: [List<Int>],
+
+  // What each action wins for its own side against all of the other's.
+  our_totals: List<i128>,
+  their_totals: List<i128>,
+
+  // The rows and columns of the small game, the newest first.
+  ours: List<Size>,
+  theirs: List<Size>,
+  search: Search,
+
+  // The work that was done beyond what was allowed, in cells.
+  overrun: i128,
+}
+  claim @rows.size > 0 and every row in @rows { row.size == @rows[0].size }
+  claim @ours.size > 0 and every i in @ours { i < @rows.size }
+  claim @theirs.size > 0 and every j in @theirs { j < @rows[0].size }
+  claim @our_totals.size == @rows.size and @their_totals.size == @rows[0].size
+  claim @overrun >= 0
+
+// An action that has some weight in one side's odds.
+data Played { action: Size, weight: Integer }
+
+// Starts with one row and one column.
+pub fn Shortlist.new(rows: [List<Int>], first: (Size, Size)) -> Shortlist {
+  proved require rows.size > 0 and every row in rows { row.size == rows[0].size }
+  proved require first.0 < rows.size and first.1 < rows[0].size
+
+  ours: List<Size> = [first.0]
+  theirs: List<Size> = [first.1]
+  our_totals = rows.map(row => row.sum(payoff => i128(payoff)))
+  their_totals = List.filled_by(rows[0].size, j => rows.sum(row => -i128(row[j])))
+  Shortlist {
+    rows,
+    our_totals,
+    their_totals,
+    ours,
+    theirs,
+    search: search_among(rows, ours, theirs),
+    overrun: 0,
+  }
+}
+
+// Works for about as long as a pivot over this many cells would take, and returns best play for the
+// whole table if it's found by then.
+pub fn Shortlist.work_for(edit self, cells: i128) -> Solution? {
+  proved require cells >= 0
+
+  var left = cells - @overrun
+  while left > 0 {
+    left -= i128(@ours.size + 1) * (@theirs.size + 1)
+    if @search.advance() { continue }
+
+    small = @search.solution()
+    ours = played(@ours, small.ours)
+    theirs = played(@theirs, small.theirs)
+    (height, width) = (@rows.size, @rows[0].size)
+    our_gains = @rows.map(row => paid(theirs, j => row[j]).sub(small.value))
+    their_gains = List.filled_by(width, j => small.value.sub(paid(ours, i => @rows[i][j])))
+    left -= i128(height) * (theirs.size + 1) + i128(width) * (ours.size + 1)
+
+    new_rows = newcomers(our_gains, @our_totals)
+    new_columns = newcomers(their_gains, @their_totals)
+    if new_rows.is_empty() and new_columns.is_empty() {
+      return Solution { ..small, ours: weights_of(ours, height), theirs: weights_of(theirs, width) }
+    }
+
+    @ours = new_rows + @ours
+    @theirs = new_columns + @theirs
+    @search = search_among(@rows, @ours, @theirs)
+  }
+
+  @overrun = -left
+  none
+}
+
+// Picks a few of the actions that would gain something. The best reply alone may be only the next
+// step up a long ladder, and the action with the highest total is usually at its top. Since one
+// large payoff can skew the totals, those that gain a middling amount and the least are taken too.
+fn newcomers(gains: [Integer], totals: [i128]) -> List<Size> {
+  proved require gains.size == totals.size
+
+  claim every action in result { action < gains.size }
+
+  var gainers = List<Size>.filled_by(gains.size, i => i).filter(i => gains[i].sign() > 0)
+  gainers.sort_with((a, b) => gains[a].compare(gains[b]) > 0)
+  strongest = gainers.max_by(action => totals[action]) else return []
+  var picked: List<Size> = [strongest]
+  for rank in [0, gainers.size / 2, gainers.size - 1] { picked.push_unique(gainers[rank]) }
+  picked
+}
+
+fn search_among(rows: [List<Int>], ours: [Size], theirs: [Size]) -> Search {
+  proved require ours.size > 0 and theirs.size > 0
+  proved require rows.size > 0 and every row in rows { row.size == rows[0].size }
+  proved require (every i in ours { i < rows.size }) and every j in theirs { j < rows[0].size }
+
+  var small = List<List<Int>>()
+  for at, i in ours {
+    invariant small.size == at and every row in small { row.size == theirs.size }
+
+    var cells = List<Int>()
+    for j in theirs { cells.push(rows[i][j]) }
+    small.push(cells)
+  }
+
+  Search.new(small, simplex.first_pivot(small))
+}
+
+fn played(actions: [Size], weights: [Integer]) -> List<Played> {
+  claim every each in result { actions.has(each.action) }
+
+  var odds = List<Played>()
+  for at, action in actions {
+    weight = weights.get(at) else panic("a solution has a weight for each action")
+    if not weight.is_zero() { odds.push(Played { action, weight }) }
+  }
+
+  odds
+}
+
+// The sum of weight times payoff.
+fn paid(odds: [Played], payoff_of: fn(Size) -> Int) -> Integer {
+  var sum = Integer.from_int(0)
+  for each in odds { sum = sum.add(each.weight.mul_int(payoff_of(each.action))) }
+  sum
+}
+
+// A weight for each of a side's actions in the whole table.
+fn weights_of(odds: [Played], count: Size) -> List<Integer> {
+  proved require every each in odds { each.action < count }
+
+  var weights = List.filled(count, Integer.from_int(0))
+  for each in odds { weights[each.action] = each.weight }
+  weights
+}
