@@ -65,30 +65,26 @@ fn weights_of(scores: [Score], available: [Bool]) -> List<Weight> {
       }
   }
 
-  var weights = List<Weight>()
-  for at, score in scores {
-    invariant every i, weight in weights {
-      weight == if available[i] { max(scores[i], 0) } else { 0 }
-    }
-
-    weights.push(if available[at] { max(score, 0) } else { 0 })
+  highest = highest_of(scores, available)
+  if highest > 0 {
+    return List<Weight>.filled_by(scores.size, i => if available[i] {
+      max(scores[i], 0)
+    } else {
+      0
+    })
   }
 
-  if weights.any(weight => weight > 0) { return weights }
-  ones_at_the_top(scores, available)
+  List<Weight>.filled_by(scores.size, i => if available[i] and scores[i] == highest {
+    1
+  } else {
+    0
+  })
 }
 
-// Gives a weight of 1 to each available action that has the highest score among them.
-fn ones_at_the_top(scores: [Score], available: [Bool]) -> List<Weight> {
-  proved require scores.size == available.size and available.has(true)
+fn highest_of(scores: [Score], available: [Bool]) -> Score {
+  proved require scores.size == available.size
 
-  spec top = top_score(scores, available, scores.size)
-
-  claim result.size == scores.size
-    and result.sum() == count_at(top, scores, available, scores.size) > 0
-  claim every i, weight in result {
-    weight == if available[i] and scores[i] == top { 1 } else { 0 }
-  }
+  claim result == top_score(scores, available, scores.size)
 
   var highest: Score = -max_score
   for at, score in scores {
@@ -97,11 +93,7 @@ fn ones_at_the_top(scores: [Score], available: [Bool]) -> List<Weight> {
     if available[at] { highest = max(highest, score) }
   }
 
-  List<Weight>.filled_by(scores.size, i => if available[i] and scores[i] == highest {
-    1
-  } else {
-    0
-  })
+  highest
 }
 
 // Divides the shares in proportion to the weights. What's lost in rounding one down is carried to
