@@ -87,7 +87,21 @@ These are payoffs a round, from bench/half_life.stet, and each is the mean of 50
 - The changing rival keeps to one hand for 5,000 rounds at a time, and 1 is the most that can be won.
 - The losses are the exploitability after a match with a steady learner, which is a mixer with full reports and no half-life. In the last column it has the same half-life as ours. In these matches rock's win counts double, and even odds would lose 0.333.
 
-Use the average while the game stays the same, and the recent odds once it has changed. **Keep the half-life well above the delay of your payoffs.** One that comes 10 half-lives late counts for a thousandth, and a mixer whose payoffs of 1 come 20 half-lives late learns nothing.
+Use the average while the game stays the same, and the recent odds once it has changed.
+
+**If payoffs come late, pick a half-life of at least 10 times the longest delay,** counted in choices, and 100 times if the actions are close. That matters more than reacting quickly. A payoff that comes 10 half-lives late counts for a thousandth, and a mixer whose payoffs of 1 come 20 half-lives late learns nothing.
+
+**Unequal delays can teach the wrong action.** A late payoff fades more than a prompt one, so an action whose losses come later than its wins looks better than it is. Say that one action pays 0, and the other, at even chances, wins 10 at once or loses more than that 1,000 rounds later. This is how much of the average the losing action gets:
+
+| Half-life | If it loses 15 | If it loses 11 |
+|-|-|-|
+| 1,000 | 92% | 97% |
+| 3,000 | 14% | 97% |
+| 10,000 | 4% | 45% |
+| 100,000 | 4% | 10% |
+| None | 4% | 10% |
+
+These are from bench/late_losses.stet, and each is the mean of 20 matches of 200,000 rounds, with lone payoffs and a floor of 25,000.
 
 ## Changing the half-life
 

@@ -135,3 +135,24 @@ test "with a half-life, a rival who drops a long habit is soon answered" {
 test "a half-life that's only set when the rival changes still answers it soon" {
   expect rounds_to_answer(half_life: none, set_at_switch: 100) is some(rounds) and rounds <= 900
 }
+
+// The first action pays 0. The second, at even chances, wins 10 at once or loses 15 after 1,000
+// rounds. README.md says to pick a half-life of at least 10 times that delay.
+test "with a half-life of 10 times the delay, late losses aren't taken for a good bet" {
+  var rng = random.new(each(1, 2)), lost = Deque<Choice<Int>>()
+  var mixer = Mixer<Int>.new([0, 1], floor: 25_000, id: 1, half_life: 10_000)
+  for round in 0..200_000 {
+    choice = mixer.choose(rng.below(total_shares))
+    if choice.action == 1 and rng.below(2) == 1 {
+      lost.push_back(choice)
+    } else {
+      mixer.report_payoff(choice, 10 * choice.action)
+    }
+
+    if lost.first()?.number == round - 1000 and lost.pop_front() is some(due) {
+      mixer.report_payoff(due, -15)
+    }
+  }
+
+  expect mixer.average_odds()[1] < 100_000
+}
