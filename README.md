@@ -60,7 +60,7 @@ Odds are lists of whole-number shares, in the order of the actions, that add up 
 - **Payoffs may come late, and in any order.** Keep the `Choice`, and give it back to the mixer that made it. A pending choice takes memory until it's reported or abandoned.
 - **Give each mixer an id of its own, and a new one after a restart.** Reporting or abandoning a choice with another id is refused with `:another_mixer`, before any other reason. But two mixers with the same id can't be told apart, so one may count the other's payoff, at the wrong odds. That includes a copy of a mixer. Draw the id at random, as above, or take it from a counter that's saved before it's used. A constant or a number from a fixed seed comes back after a restart, so it only suits a mixer whose choices never outlive it.
 - **With `report_payoff`, set a floor,** such as 5% of the total split among the actions, or an action that starts badly may never be tried again. With `report_all`, a floor of 0 is fine.
-- **Without a half-life, the baseline never forgets.** One wild lone payoff stays in the mean, and can mislead the mixer for many rounds. After a first payoff of 100,000, with the rest 99 or 101, it still favored the worse action after 20,000 rounds in 44 of 100 runs. With a half-life of 1,000, the better action had over 97% of the recent odds by then in each of 2,000 runs.
+- **Without a half-life, the baseline never forgets.** One wild lone payoff stays in the mean, and can mislead the mixer for many rounds. After a first payoff of 100,000, with the rest 99 or 101, it still favored the worse action after 20,000 rounds in 933 of 2,000 runs. With a half-life of 1,000, the better action had over 97% of the recent odds by then in each of 2,000 runs.
 - **The average becomes hard to exploit when the rival adapts well,** as another mixer does. Against a rival with a habit, the mixer punishes the habit, and its average is then exploitable too.
 - **One set of regrets serves all rounds, whichever actions are available.** If no available action has positive regret, the one with the highest gets every share beyond the floor. So play can be predictable while an action is left out. There's one average too, and such rounds can spoil it for the full game as well as the smaller one. Against a rival who adapts to that, keep a mixer for each set of available actions.
 - **Speed.** In bench/main.stet, a round takes about 0.1 µs with 3 actions, and 1.3 µs with 100. `worst_case` only reads the table once. `exploitability` solves the game exactly, which is quick if one side has few actions (20 ms at 30,000 by 2), or if best play mixes only a few. Each game of 1,000 by 1,000 in bench/number_games.stet takes about 0.1 s, in any of its orders.
@@ -72,15 +72,15 @@ NOTES.md has the finer rules.
 
 If the rival or the game may change, give the mixer a half-life, as in `Mixer<Hand>.new(Hand.all, floor: 10_000, id, half_life: 1000)`. It's a number of choices, from 1 up, and can be read as `mixer.half_life`. Each time that many more have been made, there's a *halving* of the regrets, the weight of the baseline's old payoffs, and the sums behind the recent odds. A late report is halved once for each halving since its choice. The average never fades.
 
-**Pick about as many rounds as you can afford to lose after a change.** After 100,000 rounds of rock, a mixer with full reports needs 50,000 rounds to answer scissors. With a half-life of 1,000 it needs under 1,100. A shorter one reacts sooner, but its recent play is easier to exploit:
+**Pick about as many rounds as you can afford to lose after a change.** After 100,000 rounds of rock, a mixer with full reports needs 50,000 rounds to answer scissors. With a half-life of 1,000 it needs 500. A shorter one reacts sooner, but its recent play is easier to exploit:
 
 | Half-life | Won from a changing rival | Loss of the recent odds | Loss of the average | Loss of the average if the learner fades too |
 |-|-|-|-|-|
-| 10 | 0.993 (0.927) | 0.591 (0.704) | 0.002 (0.002) | 0.085 (0.094) |
-| 100 | 0.976 (0.917) | 0.323 (0.355) | 0.002 (0.003) | 0.036 (0.054) |
-| 1,000 | 0.771 (0.724) | 0.058 (0.104) | 0.003 (0.003) | 0.011 (0.017) |
-| 10,000 | 0.266 (0.250) | 0.014 (0.019) | 0.003 (0.005) | 0.004 (0.006) |
-| None | 0.113 (0.107) | 0.004 (0.005) | 0.004 (0.005) | 0.004 (0.005) |
+| 10 | 0.998 (0.936) | 0.591 (0.644) | 0.002 (0.002) | 0.085 (0.094) |
+| 100 | 0.976 (0.916) | 0.323 (0.361) | 0.002 (0.002) | 0.036 (0.053) |
+| 1,000 | 0.771 (0.723) | 0.058 (0.110) | 0.003 (0.003) | 0.011 (0.017) |
+| 10,000 | 0.266 (0.249) | 0.014 (0.024) | 0.003 (0.004) | 0.004 (0.006) |
+| None | 0.113 (0.107) | 0.004 (0.006) | 0.004 (0.006) | 0.004 (0.006) |
 
 These are payoffs a round, from bench/half_life.stet, and each is the mean of 50 matches of 100,000 rounds of rock, paper, scissors. The first figure is with full reports and no floor, and the one in parentheses with lone payoffs and a floor of 20,000.
 
@@ -122,7 +122,7 @@ That changes no regret and no odds by itself. A value below 1 is refused with `:
 
 A late report is halved once for each halving that really came since its choice, whatever the half-life is now.
 
-**Regret that built up before the change takes several half-lives to fade.** After 100,000 rounds of rock, a half-life of 100 that's set just as the rival turns to scissors answers it in about 800 rounds. Had it been set from the start, it would take about 100.
+**Regret that built up before the change takes several half-lives to fade.** After 100,000 rounds of rock, a half-life of 100 that's set just as the rival turns to scissors answers it in about 800 rounds. Had it been set from the start, it would take 50.
 
 ## What's proved
 
@@ -136,6 +136,8 @@ A late report is halved once for each halving that really came since its choice,
 **Reports**
 
 - However late a report comes, it's weighed by the odds, the baseline and the available actions from when its choice was made.
+- Missed gain is measured against the choice's shares beyond the floor, or evenly if the floors took them all, and is rounded as NOTES.md says.
+- If some actions had shares beyond the floor, a full report adds no regret to an action that paid no more than each of them.
 - What a report adds to a regret is halved once for each halving since its choice. That never makes it larger or changes its sign.
 - A choice's baseline is the mean of the lone payoffs accepted before it, with older ones faded by the halvings, rounded down to a millionth. If there were none, it's the first one that's ever accepted.
 - Each accepted lone payoff joins that mean in full, and nothing else does.
@@ -178,6 +180,8 @@ A late report is halved once for each halving that really came since its choice,
 - That the id has no effect on the odds.
 - That a lone payoff teaches on average what all of them would, if every available action has a share and the baseline was known when the choice was made.
 - That play becomes hard to exploit over a match, and that the better action is favored when payoffs are far from zero.
+- That once payoffs have been steady for long, all but the best available actions get only the floor, with a half-life or without.
+- That a half-life of 10 times the delay is enough to see through the late losses of 15 above.
 - That with a half-life, a wild lone payoff is forgotten, and a rival's new habit is soon answered, even if the half-life is only set when the habit changes.
 
 The tests also compare the mixer with a model that keeps the whole history, with Ints, texts and cases for actions, with a half-life, without one and with one that changes, and compare `exploitability` with brute force on generated tables up to 4 by 4, with every set of unavailable actions.
