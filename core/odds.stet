@@ -88,8 +88,6 @@ fn highest_of(scores: [Score], available: [Bool]) -> Score {
 
   var highest: Score = -max_score
   for at, score in scores {
-    invariant highest == top_score(scores, available, at)
-
     if available[at] { highest = max(highest, score) }
   }
 

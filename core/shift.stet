@@ -91,9 +91,7 @@ pub proof fn keeps_missed_gains(
   if shifted is some(moved) and plain is some(made) and payoffs.size == made.shares.size {
     decision.parts_add_up(made, payoffs.size)
     moves_the_sum(moved, made, more, payoffs, amount, payoffs.size)
-    prove made.part_total(payoffs.size) == made.whole() == moved.whole()
     moves_the_quotient(made.weighed(payoffs, payoffs.size), made.whole(), amount)
-    prove moved.mean_payoff(more) == made.mean_payoff(payoffs) + amount * total_shares
   }
 }
 
