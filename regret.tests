@@ -227,3 +227,29 @@ test "no odds do better than the game's value" (table: [[Int; 3]; 3], earlier: L
 
   expect mixer.exploitability(table.map(row => copy row[..])).loss.millionths >= 0
 }
+
+test "a mixer with one action always plays it, and has nothing to regret" {
+  var mixer = Mixer<Hand>.new([:rock], floor: total_shares, id: 1)
+  mixer.report_all(mixer.choose(0), [5])
+  for payoff in [3, 9] { mixer.report_payoff(mixer.choose(0), payoff) }
+  expect regrets_of(mixer) == ["0.000000"] and mixer.current_odds() == [total_shares]
+
+  found = mixer.exploitability([[4, -2, 7, -2]])
+  expect found.worst_case.reply == 1 and "{found.game_value} {found.loss}" == "-2.000000 0.000000"
+  expect mixer.choose(0, [:rock]) fails :nothing_available
+}
+
+test "a half-life below 1 is the last reason to refuse a new mixer" {
+  expect Mixer<Text>.new([], floor: 0, id: 1, half_life: 0) fails :no_actions
+  expect Mixer<Text>.new(["a", "a"], floor: 0, id: 1, half_life: 0) fails :repeated_action
+  expect Mixer<Text>.new(["a", "b"], floor: 500_001, id: 1, half_life: 0) fails :floor_too_high
+}
+
+test "a call with two faults is refused for the one that's checked first" {
+  var mixer = Mixer<Text>.new(["a", "b"], floor: 0, id: 1)
+  choice = mixer.choose(0)
+  mixer.abandon(choice)
+  expect mixer.report_all(choice, [1]) fails :not_pending
+  expect mixer.current_odds(["a", "b", "unknown"]) fails :unknown_action
+  expect mixer.exploitability([[1, 2]], ["a", "b"]) fails :wrong_table_shape
+}

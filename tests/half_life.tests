@@ -64,6 +64,38 @@ test "without a half-life, nothing fades" {
   expect mixer.recent_odds() == [663_333, 336_667]
 }
 
+test "regrets steer the odds until their last millionth has faded" {
+  var mixer = Mixer<Action>.new(Action.all, floor: 10_000, id: 1, half_life: 1)
+  mixer.report_all(mixer.choose(0), [100, 10, -50])
+  expect regrets_of(mixer) == ["40.000036", "-4.999963", "-34.999963"]
+
+  for _ in 0..25 { mixer.abandon(mixer.choose(0)) }
+  expect regrets_of(mixer) == ["0.000001", "0.000000", "-0.000001"]
+  expect mixer.current_odds() == [980_000, 10_000, 10_000]
+  expect mixer.current_odds([:a]) == [0, 990_000, 10_000]
+
+  mixer.abandon(mixer.choose(0))
+  expect regrets_of(mixer) == ["0.000000", "0.000000", "0.000000"]
+  expect mixer.current_odds() == [333_333, 333_333, 333_334]
+  expect mixer.current_odds([:a]) == [0, 500_000, 500_000]
+}
+
+test "a late lone payoff keeps its odds, baseline and available actions through a halving" {
+  var mixer = Mixer<Action>.new(Action.all, floor: 100_000, id: 1, half_life: 3)
+  mixer.report_payoff(mixer.choose(0), 10)
+  mixer.report_all(mixer.choose(0), [9, 6, 0])
+  expect regrets_of(mixer) == ["4.000008", "1.000008", "-4.999992"]
+
+  expect mixer.current_odds([:c])[1] == 260_001
+  late = mixer.choose(999_999, [:c])
+  expect late.action == :b
+  mixer.report_all(mixer.choose(0), [0, 0, 12])
+  expect regrets_of(mixer) == ["2.000004", "0.500004", "9.500004"]
+
+  mixer.report_payoff(late, 16)
+  expect regrets_of(mixer) == ["-0.307693", "9.730723", "9.500004"]
+}
+
 test "a late report fades by the age of its own choice" {
   var mixer = new_mixer(2)
   choices = List.filled_by(5, _ => mixer.choose(0))

@@ -2,12 +2,12 @@
 
 import regret { Mixer }
 
-type Action = a | b | c
+type Action = a | b | c | d
 
 fn regrets_of(mixer: Mixer<Action>) -> List<Text> { mixer.regrets().map(regret => "{regret}") }
 
 fn after_first_report() -> Mixer<Action> {
-  var mixer = Mixer<Action>.new(Action.all, floor: 100_000, id: 1)
+  var mixer = Mixer<Action>.new([:a, :b, :c], floor: 100_000, id: 1)
   mixer.report_all(mixer.choose(0), [10, 0, -1000])
   mixer
 }
@@ -59,15 +59,26 @@ test "if the floors took every share, the parts are even" {
   expect regrets_of(mixer) == ["8.000000", "-8.000000"]
 }
 
+test "floors that take every share leave some spare once an action is unavailable" {
+  var mixer = Mixer<Action>.new(Action.all, floor: 250_000, id: 1)
+  mixer.report_all(mixer.choose(0), [8, 4, 0, 0])
+  expect regrets_of(mixer) == ["5.000000", "1.000000", "-3.000000", "-3.000000"]
+  expect mixer.current_odds() == [250_000, 250_000, 250_000, 250_000]
+  expect mixer.current_odds([:d]) == [458_333, 291_667, 250_000, 0]
+
+  mixer.report_all(mixer.choose(0, [:d]), [0, 6, 0, 99])
+  expect regrets_of(mixer) == ["3.999992", "5.999992", "-4.000008", "-3.000000"]
+}
+
 test "a single share beyond the floors is the whole of the parts" {
-  var mixer = Mixer<Action>.new(Action.all, floor: 333_333, id: 1)
+  var mixer = Mixer<Action>.new([:a, :b, :c], floor: 333_333, id: 1)
   expect mixer.current_odds() == [333_333, 333_333, 333_334]
   mixer.report_all(mixer.choose(0), [Int.max_value(), -Int.max_value(), 0])
   expect regrets_of(mixer) == ["{Int.max_value()}.000000", "{-Int.max_value()}.000000", "0.000000"]
 }
 
 test "with no positive regret available, the highest has the odds but not the average" {
-  var mixer = Mixer<Action>.new(Action.all, floor: 10_000, id: 1)
+  var mixer = Mixer<Action>.new([:a, :b, :c], floor: 10_000, id: 1)
   var tied = copy mixer
   mixer.report_all(mixer.choose(0), [100, 10, -50])
   expect regrets_of(mixer) == ["80.000073", "-9.999927", "-69.999927"]
