@@ -12,6 +12,7 @@ import ./core/fading
 import ./core/game
 import ./core/mix
 import ./core/odds { Score }
+import ./core/payoff_table
 import ./core/problem
 import ./core/shift
 
@@ -448,7 +449,7 @@ fn Mixer.fits(self, payoffs: [List<Int>]) -> Bool {
       and payoffs[0].size > 0
       and every row in payoffs { row.size == payoffs[0].size })
 
-  payoffs.size == @actions.size and game.is_table(payoffs)
+  payoffs.size == @actions.size and payoff_table.is_table(payoffs)
 }
 
 fn Mixer.check_own(self, choice: Choice<Action>) fails Problem {

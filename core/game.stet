@@ -1,9 +1,9 @@
-// Judges odds against a two-player payoff table. The table has a row for each of our actions and a
-// column for each of the rival's, and holds what we're paid.
+// Judges odds against a two-player payoff table.
 
 import ./amount { Amount }
 import ./mix
 import ./odds { Share, total_shares }
+import ./payoff_table { is_table }
 import ./simplex
 
 // The rival's best reply to some odds, as a column of the table, and what we're then paid in an
@@ -13,10 +13,6 @@ pub data WorstCase { reply: Size, payoff: Amount }
 // `game_value` is the most that any odds can be sure of in an average round, rounded up to a
 // millionth. `loss` is how far the worst case falls short of that, and is 0 for perfect play.
 pub data Exploitability { loss: Amount, game_value: Amount, worst_case: WorstCase }
-
-pub fn is_table(rows: [List<Int>]) -> Bool {
-  not rows.is_empty() and rows.all(row => row.size == rows[0].size and not row.is_empty())
-}
 
 pub fn worst_case(shares: [Share], rows: [List<Int>]) -> WorstCase {
   proved require is_table(rows) and shares.size == rows.size <= total_shares

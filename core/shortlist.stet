@@ -3,6 +3,7 @@
 // best play mixes few actions, that's far less work than pivots over the whole table.
 
 import big { Integer }
+import ./payoff_table { is_table }
 import ./simplex { Search, Solution }
 
 pub type Shortlist {
@@ -20,7 +21,7 @@ pub type Shortlist {
   // The work that was done beyond what was allowed, in cells.
   overrun: i128,
 }
-  claim @rows.size > 0 and every row in @rows { row.size == @rows[0].size }
+  claim is_table(@rows)
   claim @ours.size > 0 and every i in @ours { i < @rows.size }
   claim @theirs.size > 0 and every j in @theirs { j < @rows[0].size }
   claim @our_totals.size == @rows.size and @their_totals.size == @rows[0].size
@@ -31,7 +32,7 @@ data Played { action: Size, weight: Integer }
 
 // Starts with one row and one column.
 pub fn Shortlist.new(rows: [List<Int>], first: (Size, Size)) -> Shortlist {
-  proved require rows.size > 0 and every row in rows { row.size == rows[0].size }
+  proved require is_table(rows)
   proved require first.0 < rows.size and first.1 < rows[0].size
 
   ours: List<Size> = [first.0]
@@ -100,7 +101,7 @@ fn newcomers(gains: [Integer], totals: [i128]) -> List<Size> {
 
 fn search_among(rows: [List<Int>], ours: [Size], theirs: [Size]) -> Search {
   proved require ours.size > 0 and theirs.size > 0
-  proved require rows.size > 0 and every row in rows { row.size == rows[0].size }
+  proved require is_table(rows)
   proved require (every i in ours { i < rows.size }) and every j in theirs { j < rows[0].size }
 
   var small = List<List<Int>>()

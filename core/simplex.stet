@@ -3,6 +3,7 @@
 
 import big { Integer }
 import ./mix
+import ./payoff_table { column_of, is_table }
 import ./shortlist { Shortlist }
 
 // Best play for both sides, and what it pays us in a round. Each number is a numerator over
@@ -45,7 +46,7 @@ pub type Search {
 
 // `rows[i][j]` is what our action i is paid against their action j.
 pub fn solve(rows: [List<Int>]) -> Solution {
-  proved require rows.size > 0 and every row in rows { row.size == rows[0].size > 0 }
+  proved require is_table(rows)
 
   if rows.size <= rows[0].size { return solve_wide(rows) }
 
@@ -62,7 +63,7 @@ pub fn solve(rows: [List<Int>]) -> Solution {
 }
 
 fn solve_wide(rows: [List<Int>]) -> Solution {
-  proved require rows.size > 0 and every row in rows { row.size == rows[0].size > 0 }
+  proved require is_table(rows)
 
   // The method can be led through every action, even if best play needs few. A shortlist seldom is,
   // but it's slower where best play needs many. So they take turns, and the shortlist's are short.
@@ -80,7 +81,7 @@ fn solve_wide(rows: [List<Int>]) -> Solution {
 
 // Makes the first pivot, which is at one of our best replies to one of the rival's actions.
 pub fn Search.new(rows: [List<Int>], first: (Size, Size)) -> Search {
-  proved require rows.size > 0 and every row in rows { row.size == rows[0].size }
+  proved require is_table(rows)
   proved require first.0 < rows.size and first.1 < rows[0].size
 
   shift = shift_for(rows)
@@ -113,7 +114,7 @@ pub fn Search.solution(self) -> Solution {
 // At first every column is as steep as any other, and one taken by its position may be far from
 // best play. So this takes the rival's safest action, and the safest of our best replies to it.
 pub fn first_pivot(rows: [List<Int>]) -> (Size, Size) {
-  proved require rows.size > 0 and every row in rows { row.size == rows[0].size > 0 }
+  proved require is_table(rows)
 
   claim result.0 < rows.size and result.1 < rows[0].size
 
@@ -128,19 +129,11 @@ fn shift_for(rows: [List<Int>]) -> Integer {
   Integer.from_int(1).sub_int(lowest_of(rows.map(row => lowest_of(row))))
 }
 
-fn column_of(rows: [List<Int>], j: Size) -> List<Int> {
-  proved require every row in rows { j < row.size }
-
-  claim result.size == rows.size
-
-  rows.map(row => row[j])
-}
-
 fn lowest_of(payoffs: [Int]) -> Int { payoffs.min() else panic("the table has a payoff") }
 fn highest_of(payoffs: [Int]) -> Int { payoffs.max() else panic("the table has a payoff") }
 
 fn Tableau.new(rows: [List<Int>], shift: Integer) -> Tableau {
-  proved require rows.size > 0 and every row in rows { row.size == rows[0].size }
+  proved require is_table(rows)
 
   height = rows.size
   width = rows[0].size
