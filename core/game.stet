@@ -5,6 +5,7 @@ import ./mix
 import ./odds { Share, total_shares }
 import ./payoff_table { is_table }
 import ./simplex
+import ./solution { values }
 
 // The rival's best reply to some odds, as a column of the table, and what we're then paid in an
 // average round.
@@ -75,13 +76,8 @@ fn value_of(available: [Bool], rows: [List<Int>]) -> odds.Expected {
 
   rounded = solution.value.mul_int(total_shares).div_rounded(solution.whole, :ceiling)
   millionths = rounded?.to_i128() else panic("a game's value lies among its payoffs")
-  proof mix.rival_sets_a_limit(simplex.values(solution.theirs), millionths, available, rows)
-  proof mix.smaller_game_sets_a_floor(
-    simplex.values(solution.ours),
-    millionths - 1,
-    available,
-    rows,
-  )
+  proof mix.rival_sets_a_limit(values(solution.theirs), millionths, available, rows)
+  proof mix.smaller_game_sets_a_floor(values(solution.ours), millionths - 1, available, rows)
   odds.Expected.of(millionths) else panic("a game's value lies among its payoffs")
 }
 

@@ -4,7 +4,8 @@
 
 import big { Integer }
 import ./payoff_table { is_table }
-import ./simplex { Search, Solution }
+import ./simplex { Search }
+import ./solution { Solution }
 
 pub type Shortlist {
   rows: [List<Int>],
