@@ -4,8 +4,8 @@ import ./amount { Amount }
 import ./mix
 import ./odds { Share, total_shares }
 import ./payoff_table { is_table }
-import ./simplex
 import ./solution { values }
+import ./solver
 
 // The rival's best reply to some odds, as a column of the table, and what we're then paid in an
 // average round.
@@ -69,7 +69,7 @@ fn value_of(available: [Bool], rows: [List<Int>]) -> odds.Expected {
   claim not mix.can_beat(result, available, rows) and mix.can_beat(result - 1, available, rows)
 
   playable = playable_rows(available, rows)
-  solution = simplex.solve(playable)
+  solution = solver.solve(playable)
   if not solution.solves(playable) {
     panic("the simplex method ends with best play for both sides")
   }

@@ -2,7 +2,7 @@ import random
 
 type Side = Int where 1 <= it <= 12
 
-// In `simplex.solve`, a small table is usually solved before the shortlist has had much of a turn.
+// In `solver.solve`, a small table is usually solved before the shortlist has had much of a turn.
 test "a shortlist solves any table by itself, from any start and in turns of any length" (
   height: Side,
   width: Side,

@@ -1,8 +1,7 @@
-// Solves a zero-sum game by the simplex method.
+// The simplex method for a zero-sum game: where it starts, and how it keeps from going in circles.
 
 import big { Integer }
 import ./payoff_table { column_of, is_table }
-import ./shortlist { Shortlist }
 import ./solution { Solution }
 import ./tableau { Tableau }
 
@@ -10,46 +9,10 @@ import ./tableau { Tableau }
 pub type Search {
   tableau: Tableau,
   shift: Integer,
-  pivot_count: Size = 0,
 
   // The sets of variables that the rows have stood for since the objective last grew.
   visited: Set<List<Int>> = Set(),
   is_cycling: Bool = false,
-}
-
-// `rows[i][j]` is what our action i is paid against their action j.
-pub fn solve(rows: [List<Int>]) -> Solution {
-  proved require is_table(rows)
-
-  if rows.size <= rows[0].size { return solve_wide(rows) }
-
-  // The method jumps to the best column, but passes through the rows one by one. So a tall table is
-  // solved from the rival's side. A payoff x becomes -1 - x there, since -x may not fit an Int.
-  rival =
-    solve_wide(List.filled_by(rows[0].size, j => column_of(rows, j).map(payoff => -1 - payoff)))
-  Solution {
-    ..rival,
-    ours: rival.theirs,
-    theirs: rival.ours,
-    value: rival.whole.neg().sub(rival.value),
-  }
-}
-
-fn solve_wide(rows: [List<Int>]) -> Solution {
-  proved require is_table(rows)
-
-  // The method can be led through every action, even if best play needs few. A shortlist seldom is,
-  // but it's slower where best play needs many. So they take turns, and the shortlist's are short.
-  first = first_pivot(rows)
-  var search = Search.new(rows, first), shortlist = Shortlist.new(rows, first)
-  turn = i128(rows.size) * rows[0].size / 10
-  while search.advance() {
-    if shortlist.work_for(turn) is some(found) {
-      return Solution { ..found, pivot_count: search.pivot_count }
-    }
-  }
-
-  search.solution()
 }
 
 // Makes the first pivot, which is at one of our best replies to one of the rival's actions.
@@ -60,7 +23,7 @@ pub fn Search.new(rows: [List<Int>], first: (Size, Size)) -> Search {
   shift = shift_for(rows)
   var tableau = Tableau.new(rows, shift)
   tableau.pivot(first.0, first.1)
-  Search { tableau, shift, pivot_count: 1 }
+  Search { tableau, shift }
 }
 
 // Makes another pivot, or returns false if the objective can't be improved.
@@ -75,14 +38,11 @@ pub fn Search.advance(edit self) -> Bool {
   }
 
   @tableau.pivot(row, column)
-  @pivot_count += 1
   true
 }
 
 // This is best play once `advance` has returned false.
-pub fn Search.solution(self) -> Solution {
-  Solution { ..@tableau.solution(@shift), pivot_count: @pivot_count }
-}
+pub fn Search.solution(self) -> Solution { @tableau.solution(@shift) }
 
 // At first every column is as steep as any other, and one taken by its position may be far from
 // best play. So this takes the rival's safest action, and the safest of our best replies to it.

@@ -6,15 +6,7 @@ import ./mix
 
 // Best play for both sides, and what it pays us in a round. Each number is a numerator over
 // `whole`.
-pub data Solution {
-  ours: List<Integer>,
-  theirs: List<Integer>,
-  value: Integer,
-  whole: Integer,
-
-  // How many passes over the whole table it took, which the tests keep small.
-  pivot_count: Int = 0,
-}
+pub data Solution { ours: List<Integer>, theirs: List<Integer>, value: Integer, whole: Integer }
 
 // Whether both sides' weights are odds, ours earn at least the value against every reply, and
 // theirs hold each of our actions to it. No other number than the game's value can pass.
