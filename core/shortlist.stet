@@ -31,6 +31,10 @@ pub type Shortlist {
 // An action that has some weight in one side's odds.
 data Played { action: Size, weight: Integer }
 
+// Best play in the small game. It lists only the actions that are played, by their positions in the
+// whole table.
+data SmallSolution { ours: List<Played>, theirs: List<Played>, value: Integer, whole: Integer }
+
 // Starts with one row and one column.
 pub fn Shortlist.new(rows: [List<Int>], first: (Size, Size)) -> Shortlist {
   proved require is_table(rows)
@@ -58,30 +62,70 @@ pub fn Shortlist.work_for(edit self, cells: i128) -> Solution? {
 
   var left = cells - @overrun
   while left > 0 {
-    left -= i128(@ours.size + 1) * (@theirs.size + 1)
+    left -= @pivot_cost()
     if @search.advance() { continue }
 
-    small = @search.solution()
-    ours = played(@ours, small.ours)
-    theirs = played(@theirs, small.theirs)
-    (height, width) = (@rows.size, @rows[0].size)
-    our_gains = @rows.map(row => paid(theirs, j => row[j]).sub(small.value))
-    their_gains = List.filled_by(width, j => small.value.sub(paid(ours, i => @rows[i][j])))
-    left -= i128(height) * (theirs.size + 1) + i128(width) * (ours.size + 1)
-
-    new_rows = newcomers(our_gains, @our_totals)
-    new_columns = newcomers(their_gains, @their_totals)
-    if new_rows.is_empty() and new_columns.is_empty() {
-      return Solution { ..small, ours: weights_of(ours, height), theirs: weights_of(theirs, width) }
-    }
-
-    @ours = new_rows + @ours
-    @theirs = new_columns + @theirs
-    @search = search_among(@rows, @ours, @theirs)
+    small = @small_solution()
+    left -= @judging_cost(small)
+    (new_rows, new_columns) = @better_actions(small)
+    if new_rows.is_empty() and new_columns.is_empty() { return @solution_from(small) }
+    @restart_with(new_rows, new_columns)
   }
 
   @overrun = -left
   none
+}
+
+fn Shortlist.pivot_cost(self) -> i128 { i128(@ours.size + 1) * (@theirs.size + 1) }
+
+// What `better_actions` costs, in cells.
+fn Shortlist.judging_cost(self, small: SmallSolution) -> i128 {
+  i128(@rows.size) * (small.theirs.size + 1) + i128(@rows[0].size) * (small.ours.size + 1)
+}
+
+// This is only best play once the search has ended.
+fn Shortlist.small_solution(self) -> SmallSolution {
+  claim result.fits(@rows)
+
+  found = @search.solution()
+  SmallSolution {
+    ours: played(@ours, found.ours),
+    theirs: played(@theirs, found.theirs),
+    value: found.value,
+    whole: found.whole,
+  }
+}
+
+// Tries every row and every column against the other side's play, and picks some that do better.
+fn Shortlist.better_actions(self, small: SmallSolution) -> (List<Size>, List<Size>) {
+  proved require small.fits(@rows)
+
+  claim (every i in result.0 { i < @rows.size }) and every j in result.1 { j < @rows[0].size }
+
+  our_gains = @rows.map(row => paid(small.theirs, j => row[j]).sub(small.value))
+  their_gains =
+    List.filled_by(@rows[0].size, j => small.value.sub(paid(small.ours, i => @rows[i][j])))
+  (newcomers(our_gains, @our_totals), newcomers(their_gains, @their_totals))
+}
+
+fn Shortlist.restart_with(edit self, take new_rows: List<Size>, take new_columns: List<Size>) {
+  proved require every i in new_rows { i < @rows.size }
+  proved require every j in new_columns { j < @rows[0].size }
+
+  @ours = new_rows + @ours
+  @theirs = new_columns + @theirs
+  @search = search_among(@rows, @ours, @theirs)
+}
+
+fn Shortlist.solution_from(self, take small: SmallSolution) -> Solution {
+  proved require small.fits(@rows)
+
+  Solution {
+    ours: weights_of(small.ours, @rows.size),
+    theirs: weights_of(small.theirs, @rows[0].size),
+    value: small.value,
+    whole: small.whole,
+  }
 }
 
 // Picks a few of the actions that would gain something. The best reply alone may be only the next
@@ -143,4 +187,10 @@ fn weights_of(odds: [Played], count: Size) -> List<Integer> {
   var weights = List.filled(count, Integer.from_int(0))
   for each in odds { weights[each.action] = each.weight }
   weights
+}
+
+spec fn SmallSolution.fits(self, rows: [List<Int>]) -> Bool {
+  rows.size > 0
+    and (every each in @ours { each.action < rows.size })
+    and every each in @theirs { each.action < rows[0].size }
 }
