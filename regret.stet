@@ -310,7 +310,7 @@ pub fn Mixer.report_all(edit self, choice: Choice<Action>, payoffs: [Int]) fails
   // had shares beyond the floor.
   claim if succeeds and (old @pending).get(choice) is some(made) {
     every i, after in @regret {
-      if made.favored_none_worse(payoffs, payoffs[i], @floor) { after <= (old @regret)[i] }
+      if made.favored_none_worse(payoffs, payoffs[i]) { after <= (old @regret)[i] }
     }
   }
 

@@ -1,6 +1,10 @@
 // A number of payoff units, to a millionth, such as a regret.
 pub data Amount { millionths: i128 }
 
+// A mean of payoffs, in millionths.
+pub type MeanPayoff = i128
+  where i128(Int.min_value()) * 1_000_000 <= it <= i128(Int.max_value()) * 1_000_000
+
 pub fn Amount.to_float(self) -> F64 { F64(@millionths) / 1e6 }
 
 pub Amount is Shown {

@@ -1,10 +1,9 @@
 // What a lone payoff is measured from, so that it doesn't matter where the payoffs' zero lies.
 
+import ./amount { MeanPayoff }
 import ./odds { total_shares }
 
-// A level of payoff, in millionths.
-pub type Baseline = i128
-  where i128(Int.min_value()) * total_shares <= it <= i128(Int.max_value()) * total_shares
+pub type Baseline = MeanPayoff
 
 type Fraction = Int where 0 <= it < total_shares
 

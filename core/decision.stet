@@ -1,7 +1,13 @@
 // What's remembered of a choice until its payoff comes, and the regret that the payoff causes.
+//
+// Missed gain is measured by the actions' *parts* in the choice. An available action's part is its
+// shares beyond the floor. If the floor counted, what it costs to explore a bad action would look
+// like a gain that all the others had missed. But if the floors took every share, those are the
+// parts, which are then even.
 
 part proofs/decision
 
+import ./amount { MeanPayoff }
 import ./baseline { Baseline }
 import ./odds { Roll, Score, Share, total_shares }
 
@@ -48,21 +54,20 @@ pub fn Decision.new(
   Decision { shares, available, floor, baseline, halvings_before, chosen }
 }
 
-// An available action's part in a choice is its shares beyond `left_out`, divided by `whole`.
-data Parts { left_out: Share, whole: Share }
+// An available action's part is its shares less this `floor`, and the parts add up to `all`.
+data Parts { floor: Share, all: Share }
 
-// The floor is left out, or what it costs to explore a bad action would count as a gain that all
-// the others had missed. If the floors took every share, those are even, and serve as the parts.
 fn Decision.parts(self) -> Parts {
-  claim result.left_out == @left_out() and result.whole == @whole() > 0
+  claim result.all == @all_parts() > 0
+  claim result.floor == if @has_only_floors() { 0 } else { @floor }
 
-  spare = total_shares - @floor * @available.count(is_available => is_available)
-  if spare == 0 { return Parts { left_out: 0, whole: total_shares } }
-  Parts { left_out: @floor, whole: spare }
+  floors = @floor * @available.count(is_available => is_available)
+  if floors == total_shares { return Parts { floor: 0, all: total_shares } }
+  Parts { floor: @floor, all: total_shares - floors }
 }
 
 // The mean of the payoffs, weighted by the parts, and rounded down to a millionth.
-fn Decision.mean_of(self, payoffs: [Int]) -> Baseline {
+fn Decision.mean_of(self, payoffs: [Int]) -> MeanPayoff {
   proved require payoffs.size == @shares.size
 
   claim result == @mean_payoff(payoffs)
@@ -71,13 +76,13 @@ fn Decision.mean_of(self, payoffs: [Int]) -> Baseline {
   parts = @parts()
   var sum: i128 = 0
   for i, payoff in payoffs {
-    invariant sum == @weighed(payoffs, i) and 0 <= @part_total(i) <= i * total_shares
-    invariant Int.min_value() * @part_total(i) <= sum <= Int.max_value() * @part_total(i)
+    invariant sum == @parts_times_payoffs(payoffs, i) and 0 <= @sum_of_parts(i) <= i * total_shares
+    invariant Int.min_value() * @sum_of_parts(i) <= sum <= Int.max_value() * @sum_of_parts(i)
 
-    if @available[i] { sum += i128(payoff) * (@shares[i] - parts.left_out) }
+    if @available[i] { sum += i128(payoff) * (@shares[i] - parts.floor) }
   }
 
-  (sum * total_shares).floor_div(parts.whole)
+  (sum * total_shares).floor_div(parts.all)
 }
 
 // How much more each action would have paid than the mean of the payoffs, weighted by the parts. An
@@ -88,28 +93,15 @@ pub fn Decision.gains_from_all(self, payoffs: [Int]) -> List<Gain> {
   claim result.size == @shares.size
   claim every i, gain in result { gain == @missed_gain(payoffs, i) }
   claim every i, gain in result {
-    if @favored_none_worse(payoffs, payoffs[i], @floor) { gain <= 0 }
+    if @favored_none_worse(payoffs, payoffs[i]) { gain <= 0 }
   } by {
-    if @favored_none_worse(payoffs, payoffs[i], @floor) {
-      mean_is_at_least(self, payoffs, payoffs[i])
-    }
+    if @favored_none_worse(payoffs, payoffs[i]) { mean_is_at_least(self, payoffs, payoffs[i]) }
   }
 
   mean = @mean_of(payoffs)
   List<Gain>.filled_by(payoffs.size, i => {
     if @available[i] { i128(payoffs[i]) * total_shares - mean } else { 0 }
   })
-}
-
-pub spec fn Decision.missed_gain(self, payoffs: [Int], i: Int) -> Int {
-  if @available.get(i) != true { return 0 }
-  (payoffs.get(i) else 0) * total_shares - @mean_payoff(payoffs)
-}
-
-// Whether some action had shares beyond the floor, and each that did was paid at least this.
-pub spec fn Decision.favored_none_worse(self, payoffs: [Int], payoff: Int, floor: Int) -> Bool {
-  (any share in @shares { share > floor })
-    and every i, share in @shares { share <= floor or (payoffs.get(i) else 0) >= payoff }
 }
 
 // Estimates the same gains from the chosen action's payoff alone. That payoff less the baseline is
@@ -123,27 +115,10 @@ pub fn Decision.gains_from_one(self, payoff: Int, first: Int) -> List<Gain> {
   excess = i128(payoff) * total_shares - (@baseline else i128(first) * total_shares)
   parts = @parts()
   share = @shares[@chosen]
-  lost = excess * total_shares * (share - parts.left_out) / (share * parts.whole)
+  lost: Gain = excess * total_shares * (share - parts.floor) / (share * parts.all)
   var gains = List<Gain>.filled_by(@shares.size, i => if @available[i] { -lost } else { 0 })
   gains[@chosen] = excess * total_shares / share - lost
   gains
-}
-
-pub spec fn Decision.estimated_gain(self, payoff: Int, first: Int, i: Int) -> Int {
-  excess = payoff * total_shares - if @baseline is some(mean) { mean } else { first * total_shares }
-  lost = @lost(excess)
-  if i == @chosen {
-    excess * total_shares / @shares[@chosen] - lost
-  } else if @available.get(i) == true {
-    -lost
-  } else {
-    0
-  }
-}
-
-// What every available action loses by a lone payoff that's this far above its baseline.
-pub spec fn Decision.lost(self, excess: Int) -> Int {
-  excess * total_shares * @part(@chosen) / (@shares[@chosen] * @whole())
 }
 
 // Returns none if a regret would no longer fit.
@@ -162,31 +137,63 @@ pub fn add_gains(regret: [Score], gains: [Gain]) -> List<Score>? {
   sums
 }
 
-// The shares beyond the floor, in all.
-pub spec fn Decision.spare(self) -> Int {
+// The claims are written in terms of these definitions, which are never compiled. First, the parts.
+
+pub spec fn Decision.part(self, i: Int) -> Int {
+  if @available.get(i) != true { return 0 }
+  (@shares.get(i) else 0) - if @has_only_floors() { 0 } else { @floor }
+}
+
+// The lemma `parts_add_up` shows that this is their sum.
+pub spec fn Decision.all_parts(self) -> Int {
+  if @has_only_floors() { return total_shares }
   total_shares - @floor * @available.count(is_available => is_available)
 }
 
-pub spec fn Decision.left_out(self) -> Int {
-  if @spare() > 0 { @floor } else { 0 }
+pub spec fn Decision.has_only_floors(self) -> Bool {
+  @floor * @available.count(is_available => is_available) >= total_shares
 }
 
-pub spec fn Decision.whole(self) -> Int {
-  if @spare() > 0 { @spare() } else { total_shares }
+// These two sums are over the first `count` actions.
+
+pub spec fn Decision.sum_of_parts(self, count: Int) -> Int {
+  range_list(0, count).sum(i => @part(i))
 }
 
-// An action's part, times the whole.
-pub spec fn Decision.part(self, i: Int) -> Int {
-  if @available.get(i) == true { (@shares.get(i) else 0) - @left_out() } else { 0 }
-}
-
-pub spec fn Decision.part_total(self, count: Int) -> Int { range_list(0, count).sum(i => @part(i)) }
-
-// The sum of part times payoff, over the first `count` actions.
-pub spec fn Decision.weighed(self, payoffs: [Int], count: Int) -> Int {
+pub spec fn Decision.parts_times_payoffs(self, payoffs: [Int], count: Int) -> Int {
   range_list(0, count).sum(i => @part(i) * (payoffs.get(i) else 0))
 }
 
+// What a full report adds to an action's regret.
+pub spec fn Decision.missed_gain(self, payoffs: [Int], i: Int) -> Int {
+  if @available.get(i) != true { return 0 }
+  (payoffs.get(i) else 0) * total_shares - @mean_payoff(payoffs)
+}
+
 pub spec fn Decision.mean_payoff(self, payoffs: [Int]) -> Int {
-  (@weighed(payoffs, @shares.size) * total_shares).floor_div(@whole())
+  (@parts_times_payoffs(payoffs, @shares.size) * total_shares).floor_div(@all_parts())
+}
+
+// Whether some action had shares beyond the floor, and each that did was paid at least this.
+pub spec fn Decision.favored_none_worse(self, payoffs: [Int], payoff: Int) -> Bool {
+  (any share in @shares { share > @floor })
+    and every i, share in @shares { share <= @floor or (payoffs.get(i) else 0) >= payoff }
+}
+
+// What a lone payoff adds to an action's regret.
+pub spec fn Decision.estimated_gain(self, payoff: Int, first: Int, i: Int) -> Int {
+  excess = payoff * total_shares - if @baseline is some(mean) { mean } else { first * total_shares }
+  lost = @lost(excess)
+  if i == @chosen {
+    excess * total_shares / @shares[@chosen] - lost
+  } else if @available.get(i) == true {
+    -lost
+  } else {
+    0
+  }
+}
+
+// What every available action loses by a lone payoff that's this far above its baseline.
+pub spec fn Decision.lost(self, excess: Int) -> Int {
+  excess * total_shares * @part(@chosen) / (@shares[@chosen] * @all_parts())
 }

@@ -91,7 +91,7 @@ pub proof fn keeps_missed_gains(
   if shifted is some(moved) and plain is some(made) and payoffs.size == made.shares.size {
     decision.parts_add_up(made, payoffs.size)
     moves_the_sum(moved, made, more, payoffs, amount, payoffs.size)
-    moves_the_quotient(made.weighed(payoffs, payoffs.size), made.whole(), amount)
+    moves_the_quotient(made.parts_times_payoffs(payoffs, payoffs.size), made.all_parts(), amount)
   }
 }
 
@@ -106,14 +106,21 @@ proof fn moves_the_sum(
   require of_payoffs(more, payoffs, amount) and 0 <= count <= payoffs.size
   require of_decision(moved, made, amount)
 
-  claim moved.weighed(more, count) == made.weighed(payoffs, count) + amount * made.part_total(count)
+  claim moved.parts_times_payoffs(more, count)
+    == made.parts_times_payoffs(payoffs, count) + amount * made.sum_of_parts(count)
 
-  if count > 0 { moves_the_sum(moved, made, more, payoffs, amount, count - 1) }
+  if count > 0 {
+    moves_the_sum(moved, made, more, payoffs, amount, count - 1)
+
+    // The last action has the same part in both, and is paid `amount` more.
+    prove moved.part(count - 1) * more[count - 1]
+      == made.part(count - 1) * payoffs[count - 1] + amount * made.part(count - 1)
+  }
 }
 
-proof fn moves_the_quotient(sum: Int, whole: Int, amount: Int) {
-  require whole > 0
+proof fn moves_the_quotient(sum: Int, all_parts: Int, amount: Int) {
+  require all_parts > 0
 
-  claim ((sum + amount * whole) * total_shares).floor_div(whole)
-    == (sum * total_shares).floor_div(whole) + amount * total_shares
+  claim ((sum + amount * all_parts) * total_shares).floor_div(all_parts)
+    == (sum * total_shares).floor_div(all_parts) + amount * total_shares
 }
