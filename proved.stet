@@ -4,6 +4,7 @@
 // of a mixer with each common kind of action. A rule about several calls is a function that makes
 // them.
 
+import ./core/amount { millionths_per_unit }
 import ./core/decision { Decision }
 import ./core/fading
 import ./core/shift
@@ -145,10 +146,10 @@ fn pay_late<Action: Key + Copy + Owned>(
   spec baseline = if heard.count > 0 {
     mean_of(heard.sum(), heard.count)
   } else {
-    (mixer.tally().first else 0) * total_shares
+    (mixer.tally().first else 0) * millionths_per_unit
   }
 
-  spec excess = payoff * total_shares - baseline
+  spec excess = payoff * millionths_per_unit - baseline
   spec share = if made is some(decision) { decision.shares[decision.chosen] } else { 0 }
   spec lost = lost_by_all(excess, share, mixer.floor, mixer.allowed(unavailable))
   prove made is some(decision)

@@ -7,7 +7,7 @@ must only panic explicitly
 
 import ./core/amount
 import ./core/baseline { Tally }
-import ./core/decision { Decision, Gain }
+import ./core/decision { Decision, Gain, Regret, max_regret }
 import ./core/fading
 import ./core/game
 import ./core/mix
@@ -34,6 +34,8 @@ pub type Judged = average | recent
 // numbers its choices from 0.
 pub data Choice<Action: Key + Copy + Owned> { mixer_id: Int, number: Size, action: Action }
 
+type ShareSum = Score
+
 // One player in one repeated decision. Every list that it takes or returns with an item for each
 // action is in the order of `actions`.
 pub type Mixer<Action: Key + Copy + Owned> {
@@ -41,9 +43,9 @@ pub type Mixer<Action: Key + Copy + Owned> {
   pub readonly floor: Share,
   pub readonly id: Int,
   pub readonly half_life: HalfLife?,
-  regret: List<Score>,  // In millionths of a payoff.
-  played: List<Score>,  // The sum of the shares that each choice was made with.
-  recent: List<Score>,  // The same sum, but halved at each halving.
+  regret: List<Regret>,
+  played: List<ShareSum>,  // The sum of the shares that each choice was made with.
+  recent: List<ShareSum>,  // The same sum, but halved at each halving.
   pub readonly choice_count: Size,
   halving_count: Size,
   since_halving: Size,  // The choices since the last halving, or all of them if there's been none.
@@ -297,7 +299,7 @@ pub fn Mixer.report_all(edit self, choice: Choice<Action>, payoffs: [Int]) fails
     == ((old @pending).get(choice) is some(made)
       and payoffs.size == @actions.size
       and every i, before in old @regret {
-        (before + fading.halved(made.missed_gain(payoffs, i), age)).abs() <= odds.max_score
+        (before + fading.halved(made.missed_gain(payoffs, i), age)).abs() <= max_regret
       })
 
   claim if succeeds {
@@ -333,7 +335,7 @@ pub fn Mixer.report_payoff(edit self, choice: Choice<Action>, payoff: Int) fails
   claim if choice.mixer_id != @id { fails :another_mixer }
   claim succeeds
     == ((old @pending).get(choice) is some(made) and every i, before in old @regret {
-      (before + fading.halved(made.estimated_gain(payoff, first, i), age)).abs() <= odds.max_score
+      (before + fading.halved(made.estimated_gain(payoff, first, i), age)).abs() <= max_regret
     })
 
   claim if succeeds {
@@ -474,7 +476,7 @@ fn Mixer.settle(edit self, choice: Choice<Action>, take gains: List<Gain>, halvi
 
   claim if fails { identical(self, old self) }
   claim succeeds == every i, before in old @regret {
-    (before + fading.halved((old gains)[i], times)).abs() <= odds.max_score
+    (before + fading.halved((old gains)[i], times)).abs() <= max_regret
   }
 
   claim if succeeds {

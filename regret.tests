@@ -67,7 +67,7 @@ test "a regret can grow to the size of an Int, and no further" {
   first = mixer.choose(0, [:scissors])
   second = mixer.choose(0, [:scissors])
   mixer.report_all(first, [Int.max_value(), -Int.max_value(), 0])
-  expect mixer.regrets()[0].millionths == odds.max_score
+  expect mixer.regrets()[0].millionths == max_regret
   before = copy mixer
   expect mixer.report_all(second, [1, 0, 0]) fails :regret_too_large
   expect mixer == before

@@ -1,16 +1,24 @@
+// Payoffs are whole numbers, and what's worked out from them is kept in millionths.
+
+pub const millionths_per_unit = 1_000_000
+
 // A number of payoff units, to a millionth, such as a regret.
 pub data Amount { millionths: i128 }
 
 // A mean of payoffs, in millionths.
 pub type MeanPayoff = i128
-  where i128(Int.min_value()) * 1_000_000 <= it <= i128(Int.max_value()) * 1_000_000
+  where i128(Int.min_value()) * millionths_per_unit
+    <= it
+    <= i128(Int.max_value()) * millionths_per_unit
 
-pub fn Amount.to_float(self) -> F64 { F64(@millionths) / 1e6 }
+pub fn Amount.to_float(self) -> F64 { F64(@millionths) / F64(millionths_per_unit) }
 
 pub Amount is Shown {
   fn text(self) -> Text {
     sign = if @millionths < 0 { "-" } else { "" }
-    "{sign}{(@millionths / 1_000_000).abs()}.{Int(@millionths % 1_000_000).abs().zero_pad(6)}"
+    units = (@millionths / millionths_per_unit).abs()
+    fraction = Int(@millionths % millionths_per_unit).abs()
+    "{sign}{units}.{fraction.zero_pad(6)}"
   }
 }
 

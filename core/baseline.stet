@@ -1,14 +1,14 @@
 // What a lone payoff is measured from, so that it doesn't matter where the payoffs' zero lies.
 
-import ./amount { MeanPayoff }
-import ./odds { total_shares }
+import ./amount { MeanPayoff, millionths_per_unit }
 
 pub type Baseline = MeanPayoff
 
-type Fraction = Int where 0 <= it < total_shares
+type Fraction = Int where 0 <= it < millionths_per_unit
 
 // The lone payoffs in a mixer's mean. A halving leaves payoffs that aren't whole, and their sum in
-// millionths might not fit, so it's kept in two parts. That has room for 2^56 of the largest Ints.
+// millionths might not fit, so its whole units are kept apart. That has room for 2^56 of the
+// largest Ints.
 pub type Tally {
   pub readonly first: Int?,
   pub readonly count: Size,
@@ -16,7 +16,9 @@ pub type Tally {
   millionths: Fraction,
 }
   claim (@first is none) == (@count == 0)
-  claim @count * Int.min_value() * total_shares <= @sum() <= @count * Int.max_value() * total_shares
+  claim @count * Int.min_value() * millionths_per_unit
+    <= @sum()
+    <= @count * Int.max_value() * millionths_per_unit
 
 pub fn Tally.new() -> Tally { Tally { first: none, count: 0, whole: 0, millionths: 0 } }
 
@@ -35,9 +37,9 @@ pub fn Tally.halve(edit self) {
 
   mean = @mean() else return
   @count = @count.ceil_div(2)
-  fractions = mean.floor_mod(total_shares) * @count
-  @whole = mean.floor_div(total_shares) * @count + fractions / total_shares
-  @millionths = Int(fractions % total_shares)
+  fractions = mean.floor_mod(millionths_per_unit) * @count
+  @whole = mean.floor_div(millionths_per_unit) * @count + fractions / millionths_per_unit
+  @millionths = Int(fractions % millionths_per_unit)
 }
 
 pub fn Tally.mean(self) -> Baseline? {
@@ -45,18 +47,18 @@ pub fn Tally.mean(self) -> Baseline? {
 
   if @count == 0 { return none }
 
-  // The sum in millionths might not fit, so the whole part is divided out first.
-  left = @whole.floor_mod(@count) * total_shares + @millionths
-  @whole.floor_div(@count) * total_shares + left / @count
+  // The sum in millionths might not fit, so the whole units are divided out first.
+  left = @whole.floor_mod(@count) * millionths_per_unit + @millionths
+  @whole.floor_div(@count) * millionths_per_unit + left / @count
 }
 
 // In millionths.
-pub spec fn Tally.sum(self) -> Int { @whole * total_shares + @millionths }
+pub spec fn Tally.sum(self) -> Int { @whole * millionths_per_unit + @millionths }
 
 pub spec fn Tally.is_one_more(self, before: Tally, payoff: Int) -> Bool {
   @first == (before.first else payoff)
     and @count == before.count + 1
-    and @sum() == before.sum() + payoff * total_shares
+    and @sum() == before.sum() + payoff * millionths_per_unit
 }
 
 pub spec fn Tally.is_half_of(self, before: Tally) -> Bool {

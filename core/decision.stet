@@ -7,7 +7,7 @@
 
 part proofs/decision
 
-import ./amount { MeanPayoff }
+import ./amount { MeanPayoff, millionths_per_unit }
 import ./baseline { Baseline }
 import ./odds { Roll, Score, Share, total_shares }
 
@@ -28,6 +28,10 @@ pub type Decision {
   }
   claim @floor * @available.count(is_available => is_available) <= total_shares
   claim @chosen < @shares.size and @shares[@chosen] > 0
+
+// In millionths of a payoff. A report is refused if it would take one beyond the range of an Int.
+pub type Regret = Score
+pub const max_regret = odds.max_score
 
 // What one round adds to an action's regret, in millionths of a payoff.
 pub type Gain = i128 where -(1 << 110) <= it <= 1 << 110
@@ -82,7 +86,7 @@ fn Decision.mean_of(self, payoffs: [Int]) -> MeanPayoff {
     if @available[i] { sum += i128(payoff) * (@shares[i] - parts.floor) }
   }
 
-  (sum * total_shares).floor_div(parts.all)
+  (sum * millionths_per_unit).floor_div(parts.all)
 }
 
 // How much more each action would have paid than the mean of the payoffs, weighted by the parts. An
@@ -100,7 +104,7 @@ pub fn Decision.gains_from_all(self, payoffs: [Int]) -> List<Gain> {
 
   mean = @mean_of(payoffs)
   List<Gain>.filled_by(payoffs.size, i => {
-    if @available[i] { i128(payoffs[i]) * total_shares - mean } else { 0 }
+    if @available[i] { i128(payoffs[i]) * millionths_per_unit - mean } else { 0 }
   })
 }
 
@@ -112,7 +116,7 @@ pub fn Decision.gains_from_one(self, payoff: Int, first: Int) -> List<Gain> {
   claim result.size == @shares.size
   claim every i, gain in result { gain == @estimated_gain(payoff, first, i) }
 
-  excess = i128(payoff) * total_shares - (@baseline else i128(first) * total_shares)
+  excess = i128(payoff) * millionths_per_unit - (@baseline else i128(first) * millionths_per_unit)
   parts = @parts()
   share = @shares[@chosen]
   lost: Gain = excess * total_shares * (share - parts.floor) / (share * parts.all)
@@ -122,18 +126,17 @@ pub fn Decision.gains_from_one(self, payoff: Int, first: Int) -> List<Gain> {
 }
 
 // Returns none if a regret would no longer fit.
-pub fn add_gains(regret: [Score], gains: [Gain]) -> List<Score>? {
+pub fn add_gains(regret: [Regret], gains: [Gain]) -> List<Regret>? {
   proved require regret.size == gains.size
 
-  claim (result is none)
-    == any i in 0..regret.size { (regret[i] + gains[i]).abs() > odds.max_score }
+  claim (result is none) == any i in 0..regret.size { (regret[i] + gains[i]).abs() > max_regret }
   claim if result is some(sums) {
     sums.size == regret.size and every i, sum in sums { sum == regret[i] + gains[i] }
   }
 
-  var sums = List<Score>()
+  var sums = List<Regret>()
   sums.reserve(regret.size)
-  for i, gain in gains { sums.push(try Score.of(regret[i] + gain)) }
+  for i, gain in gains { sums.push(try Regret.of(regret[i] + gain)) }
   sums
 }
 
@@ -167,11 +170,11 @@ pub spec fn Decision.parts_times_payoffs(self, payoffs: [Int], count: Int) -> In
 // What a full report adds to an action's regret.
 pub spec fn Decision.missed_gain(self, payoffs: [Int], i: Int) -> Int {
   if @available.get(i) != true { return 0 }
-  (payoffs.get(i) else 0) * total_shares - @mean_payoff(payoffs)
+  (payoffs.get(i) else 0) * millionths_per_unit - @mean_payoff(payoffs)
 }
 
 pub spec fn Decision.mean_payoff(self, payoffs: [Int]) -> Int {
-  (@parts_times_payoffs(payoffs, @shares.size) * total_shares).floor_div(@all_parts())
+  (@parts_times_payoffs(payoffs, @shares.size) * millionths_per_unit).floor_div(@all_parts())
 }
 
 // Whether some action had shares beyond the floor, and each that did was paid at least this.
@@ -182,7 +185,8 @@ pub spec fn Decision.favored_none_worse(self, payoffs: [Int], payoff: Int) -> Bo
 
 // What a lone payoff adds to an action's regret.
 pub spec fn Decision.estimated_gain(self, payoff: Int, first: Int, i: Int) -> Int {
-  excess = payoff * total_shares - if @baseline is some(mean) { mean } else { first * total_shares }
+  excess = payoff * millionths_per_unit
+    - if @baseline is some(mean) { mean } else { first * millionths_per_unit }
   lost = @lost(excess)
   if i == @chosen {
     excess * total_shares / @shares[@chosen] - lost

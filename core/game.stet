@@ -1,6 +1,6 @@
 // Judges odds against a two-player payoff table.
 
-import ./amount { Amount }
+import ./amount { Amount, millionths_per_unit }
 import ./mix
 import ./odds { Share, total_shares }
 import ./payoff_table { is_table }
@@ -14,6 +14,9 @@ pub data WorstCase { reply: Size, payoff: Amount }
 // `game_value` is the most that any odds can be sure of in an average round, rounded up to a
 // millionth. `loss` is how far the worst case falls short of that, and is 0 for perfect play.
 pub data Exploitability { loss: Amount, game_value: Amount, worst_case: WorstCase }
+
+// What some odds are paid in an average round, in millionths of a payoff.
+type Expected = i128 where -(1 << 104) <= it <= 1 << 104
 
 pub fn worst_case(shares: [Share], rows: [List<Int>]) -> WorstCase {
   proved require is_table(rows) and shares.size == rows.size <= total_shares
@@ -63,7 +66,7 @@ pub fn exploitability(shares: [Share], available: [Bool], rows: [List<Int>]) -> 
 
 // The value of the game without the unavailable actions. Rounding up keeps a loss from being
 // understated.
-fn value_of(available: [Bool], rows: [List<Int>]) -> odds.Expected {
+fn value_of(available: [Bool], rows: [List<Int>]) -> Expected {
   proved require is_table(rows) and available.size == rows.size and available.has(true)
 
   claim not mix.can_beat(result, available, rows) and mix.can_beat(result - 1, available, rows)
@@ -74,11 +77,11 @@ fn value_of(available: [Bool], rows: [List<Int>]) -> odds.Expected {
     panic("the simplex method ends with best play for both sides")
   }
 
-  rounded = solution.value.mul_int(total_shares).div_rounded(solution.whole, :ceiling)
+  rounded = solution.value.mul_int(millionths_per_unit).div_rounded(solution.whole, :ceiling)
   millionths = rounded?.to_i128() else panic("a game's value lies among its payoffs")
   proof mix.rival_sets_a_limit(values(solution.theirs), millionths, available, rows)
   proof mix.smaller_game_sets_a_floor(values(solution.ours), millionths - 1, available, rows)
-  odds.Expected.of(millionths) else panic("a game's value lies among its payoffs")
+  Expected.of(millionths) else panic("a game's value lies among its payoffs")
 }
 
 fn playable_rows(available: [Bool], rows: [List<Int>]) -> List<List<Int>> {
@@ -103,7 +106,23 @@ fn payoff_against(shares: [Share], rows: [List<Int>], reply: Size) -> Amount {
 
   claim result.millionths == paid(shares, rows, reply)
 
-  Amount { millionths: odds.expected_payoff(shares, rows.map(row => row[reply])) }
+  Amount { millionths: expected_payoff(shares, rows.map(row => row[reply])) }
+}
+
+// A share is a millionth of the total, so the sum is already in millionths of a payoff.
+fn expected_payoff(shares: [Share], payoffs: [Int]) -> Expected {
+  proved require shares.size == payoffs.size <= total_shares
+
+  claim result == weighted_sum(shares, payoffs, shares.size)
+
+  var sum: i128 = 0
+  for at, share in shares {
+    invariant sum == weighted_sum(shares, payoffs, at) and sum.abs() <= at * (1 << 83)
+
+    sum += i128(payoffs[at]) * share
+  }
+
+  sum
 }
 
 // Whether the reply pays what's said, no other pays less, and it's the first of any that are as
@@ -117,5 +136,10 @@ pub spec fn is_worst(worst: WorstCase, shares: [Share], rows: [List<Int>]) -> Bo
 }
 
 spec fn paid(shares: [Share], rows: [List<Int>], reply: Int) -> Int {
-  odds.weighted_sum(shares, rows.map(row => row.get(reply) else 0), shares.size)
+  weighted_sum(shares, rows.map(row => row.get(reply) else 0), shares.size)
+}
+
+// The sum of share times payoff, over the first `count` actions.
+spec fn weighted_sum(shares: [Share], payoffs: [Int], count: Int) -> Int {
+  range_list(0, count).sum(i => (shares.get(i) else 0) * (payoffs.get(i) else 0))
 }

@@ -5,6 +5,8 @@
 
 part proofs/mix
 
+import ./amount { millionths_per_unit }
+
 pub spec data Mix { weights: List<Int> }
 
 // Whether some mix of the available actions is sure to be paid more than this in an average round,
@@ -18,7 +20,7 @@ spec fn beats(ours: [Int], millionths: Int, available: [Bool], rows: [List<Int>]
     and ours.size == available.size == rows.size
     and (every i, weight in ours { available[i] or weight == 0 })
     and every reply in 0..width(rows) {
-      earned(ours, rows, reply) * 1_000_000 > millionths * ours.sum()
+      earned(ours, rows, reply) * millionths_per_unit > millionths * ours.sum()
     }
 }
 

@@ -1,5 +1,7 @@
 // Turns scores into whole-number odds, and draws from those odds.
 
+import ./amount { millionths_per_unit }
+
 pub const total_shares = 1_000_000
 
 // One action's chance, out of total_shares.
@@ -8,10 +10,12 @@ pub type Share = Int where 0 <= it <= total_shares
 // A random number that picks one of the shares.
 pub type Roll = Int where 0 <= it < total_shares
 
-// A score is an Int's worth of millionths. That leaves room in an i128 to add up a score for each
-// of total_shares actions, and to multiply the sum by a share.
-pub const max_score: i128 = i128(Int.max_value()) * total_shares
+// What odds are made in proportion to, which is either regrets or sums of shares. The range is that
+// of a regret, an Int's worth of millionths, and no sum of shares gets so far. It leaves room in an
+// i128 to add up a score for each of total_shares actions, and to multiply the sum by a share.
 pub type Score = i128 where -max_score <= it <= max_score
+pub const max_score: i128 = i128(Int.max_value()) * millionths_per_unit
+
 type Weight = i128 where 0 <= it <= max_score
 
 // Gives each available action the floor, and divides the other shares in proportion to the
@@ -29,12 +33,12 @@ pub fn from_scores(scores: [Score], available: [Bool], floor: Share) -> List<Sha
 
   spare = total_shares - floor * available.count(is_available => is_available)
   var shares = divide(spare, weights_of(scores, available))
-  spec parts = shares
+  spec beyond_floor = shares
   for at, is_available in available {
-    invariant shares.size == parts.size and shares[at..] == parts[at..]
+    invariant shares.size == beyond_floor.size and shares[at..] == beyond_floor[at..]
     invariant shares.sum() == spare + floor * available[..at].count(is_available => is_available)
     invariant every i in 0..at {
-      shares[i] == parts[i] + if available[i] { floor } else { 0 }
+      shares[i] == beyond_floor[i] + if available[i] { floor } else { 0 }
     }
 
     if is_available { shares[at] += floor }
@@ -100,7 +104,7 @@ fn divide(count: Share, weights: [Weight]) -> List<Share> {
   proved require weights.size <= total_shares and weights.sum() > 0
 
   claim result.size == weights.size and result.sum() == count
-  claim every i, share in result { is_part(share, count, weights[i], weights.sum()) }
+  claim every i, share in result { is_in_proportion(share, count, weights[i], weights.sum()) }
 
   proof sum_bounds(weights, weight => weight, 0, max_score)
   whole: i128 = weights.sum()
@@ -156,32 +160,9 @@ proof fn count_between(from: Int, to: Int, end: Int) {
   if end > 0 { count_between(from, to, end - 1) }
 }
 
-pub type Expected = i128 where -(1 << 104) <= it <= 1 << 104
-
-// What the odds pay on average, in millionths of a payoff.
-pub fn expected_payoff(shares: [Share], payoffs: [Int]) -> Expected {
-  proved require shares.size == payoffs.size <= total_shares
-
-  claim result == weighted_sum(shares, payoffs, shares.size)
-
-  var sum: i128 = 0
-  for at, share in shares {
-    invariant sum == weighted_sum(shares, payoffs, at) and sum.abs() <= at * (1 << 83)
-
-    sum += i128(payoffs[at]) * share
-  }
-
-  sum
-}
-
-// The sum of share times payoff, over the first `count` actions.
-pub spec fn weighted_sum(shares: [Share], payoffs: [Int], count: Int) -> Int {
-  range_list(0, count).sum(i => (shares.get(i) else 0) * (payoffs.get(i) else 0))
-}
-
-// Whether `share` is less than one away from `count * part / whole`.
-pub spec fn is_part(share: Int, count: Int, part: Int, whole: Int) -> Bool {
-  (share - 1) * whole < count * part < (share + 1) * whole
+// Whether `share` is less than one away from `count * weight / whole`.
+pub spec fn is_in_proportion(share: Int, count: Int, weight: Int, whole: Int) -> Bool {
+  (share - 1) * whole < count * weight < (share + 1) * whole
 }
 
 // Whether the shares above the floor are in proportion to the available actions' positive scores,
@@ -196,9 +177,9 @@ pub spec fn is_matched(shares: [Share], scores: [Score], available: [Bool], floo
     if not available[i] {
       share == 0
     } else if whole > 0 {
-      is_part(share - floor, spare, max(scores[i], 0), whole)
+      is_in_proportion(share - floor, spare, max(scores[i], 0), whole)
     } else if scores[i] == top {
-      is_part(share - floor, spare, 1, count_at(top, scores, available, scores.size))
+      is_in_proportion(share - floor, spare, 1, count_at(top, scores, available, scores.size))
     } else {
       share == floor
     }

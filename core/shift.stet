@@ -1,20 +1,20 @@
 // Shows that when the same amount is added to every payoff, the baseline moves by as much, and so
 // the gains stay as they were. This is only for proofs, and none of it is compiled.
 
+import ./amount { millionths_per_unit }
 import ./baseline { Baseline, Tally }
 import ./decision { Decision }
-import ./odds { total_shares }
 
 // Each of these says whether `shifted` is as `plain` would be if every payoff were `amount` more.
 
 pub spec fn of_baseline(shifted: Baseline?, plain: Baseline?, amount: Int) -> Bool {
   level = plain else return shifted is none
-  shifted is some(moved) and moved == level + amount * total_shares
+  shifted is some(moved) and moved == level + amount * millionths_per_unit
 }
 
 pub spec fn of_tally(shifted: Tally, plain: Tally, amount: Int) -> Bool {
   shifted.count == plain.count
-    and shifted.sum() == plain.sum() + amount * total_shares * plain.count
+    and shifted.sum() == plain.sum() + amount * millionths_per_unit * plain.count
     and if plain.first is some(first) { shifted.first is some(moved) and moved == first + amount }
 }
 
@@ -54,7 +54,7 @@ pub proof fn survives_a_halving(shifted: Tally, plain: Tally, amount: Int) {
 
   prove if plain.count > 0 {
     shifted.sum().floor_div(plain.count)
-      == plain.sum().floor_div(plain.count) + amount * total_shares
+      == plain.sum().floor_div(plain.count) + amount * millionths_per_unit
   }
 }
 
@@ -121,6 +121,6 @@ proof fn moves_the_sum(
 proof fn moves_the_quotient(sum: Int, all_parts: Int, amount: Int) {
   require all_parts > 0
 
-  claim ((sum + amount * all_parts) * total_shares).floor_div(all_parts)
-    == (sum * total_shares).floor_div(all_parts) + amount * total_shares
+  claim ((sum + amount * all_parts) * millionths_per_unit).floor_div(all_parts)
+    == (sum * millionths_per_unit).floor_div(all_parts) + amount * millionths_per_unit
 }

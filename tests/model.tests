@@ -2,7 +2,9 @@
 
 import regret { Choice, Mixer, Roll, total_shares }
 
+// The model has its own, so that it would notice a change to the package's.
 const total: i128 = 1_000_000
+const millionths_per_unit: i128 = 1_000_000
 
 type Floor = Int where 0 <= it <= 250_000
 type ShortHalfLife = Int where 1 <= it <= 5
@@ -28,7 +30,7 @@ type Event = chose(Int) | halving | settled(Int)
 fn first_lone_payoff(history: [Round], events: [Event]) -> i128 {
   for event in events {
     if event is :settled(at) and history[at].outcome is some(:received(payoff)) {
-      return total * payoff
+      return millionths_per_unit * payoff
     }
   }
 
@@ -40,7 +42,7 @@ fn baseline_after(history: [Round], events: [Event]) -> i128? {
   var lone = List<i128>()
   for event in events {
     if event is :settled(at) and history[at].outcome is some(:received(payoff)) {
-      lone.push(total * payoff)
+      lone.push(millionths_per_unit * payoff)
     }
 
     if event is :halving and mean_of(lone) is some(mean) {
@@ -66,14 +68,15 @@ fn gain_for(history: [Round], events: [Event], round: Round, action: Int) -> i12
   parts = round.odds.map(share => if spare == 0 { 1 } else { share - round.floor })
   match outcome {
     :received(payoff) => {
-      measured = total * payoff - (round.baseline else first_lone_payoff(history, events))
+      measured =
+        millionths_per_unit * payoff - (round.baseline else first_lone_payoff(history, events))
       share = round.odds[round.played]
       gained = if action == round.played { total * measured / share } else { 0 }
       gained - total * measured * parts[round.played] / (whole * share)
     }
     :all_paid(payoffs) => {
-      mean = open.sum(other => total * payoffs[other] * parts[other]).floor_div(whole)
-      total * payoffs[action] - mean
+      mean = open.sum(other => millionths_per_unit * payoffs[other] * parts[other]).floor_div(whole)
+      millionths_per_unit * payoffs[action] - mean
     }
     :abandoned => 0
   }

@@ -17,7 +17,7 @@ pub proof fn parts_add_up(made: Decision, count: Int) {
 proof fn mean_is_at_least(made: Decision, payoffs: [Int], least: Int) {
   require payoffs.size == made.shares.size and made.favored_none_worse(payoffs, least)
 
-  claim made.mean_payoff(payoffs) >= least * total_shares
+  claim made.mean_payoff(payoffs) >= least * millionths_per_unit
 
   parts_add_up(made, made.shares.size)
   floors_leave_the_rest(made, made.shares.size)

@@ -11,7 +11,7 @@ pub proof fn rival_sets_a_limit(
 ) {
   require is_mix(theirs) and theirs.size == width(rows) and available.size == rows.size
   require every i, row in rows {
-    not available[i] or weighed(theirs, row) * 1_000_000 <= millionths * theirs.sum()
+    not available[i] or weighed(theirs, row) * millionths_per_unit <= millionths * theirs.sum()
   }
 
   claim not can_beat(millionths, available, rows)
@@ -92,9 +92,9 @@ spec fn joint(ours: [Int], theirs: [Int], rows: [List<Int>], i: Int, j: Int) -> 
 
 proof fn mean_is_above(weights: [Int], amounts: [Int], limit: Int) {
   require weights.size == amounts.size and every weight in weights { weight >= 0 }
-  require every amount in amounts { amount * 1_000_000 > limit }
+  require every amount in amounts { amount * millionths_per_unit > limit }
 
-  claim weighed(weights, amounts) * 1_000_000 >= (limit + 1) * weights.sum()
+  claim weighed(weights, amounts) * millionths_per_unit >= (limit + 1) * weights.sum()
 
   if weights.size > 0 {
     mean_is_above(weights[..weights.size - 1], amounts[..weights.size - 1], limit)
@@ -103,9 +103,9 @@ proof fn mean_is_above(weights: [Int], amounts: [Int], limit: Int) {
 
 proof fn mean_is_at_most(weights: [Int], amounts: [Int], limit: Int) {
   require weights.size == amounts.size and every weight in weights { weight >= 0 }
-  require every i, amount in amounts { weights[i] == 0 or amount * 1_000_000 <= limit }
+  require every i, amount in amounts { weights[i] == 0 or amount * millionths_per_unit <= limit }
 
-  claim weighed(weights, amounts) * 1_000_000 <= limit * weights.sum()
+  claim weighed(weights, amounts) * millionths_per_unit <= limit * weights.sum()
 
   if weights.size > 0 {
     mean_is_at_most(weights[..weights.size - 1], amounts[..weights.size - 1], limit)
@@ -123,7 +123,7 @@ pub proof fn smaller_game_sets_a_floor(
 
   require is_mix(ours) and ours.size == kept.size and available.size == rows.size
   require every reply in 0..width(rows) {
-    earned(ours, kept, reply) * 1_000_000 > millionths * ours.sum()
+    earned(ours, kept, reply) * millionths_per_unit > millionths * ours.sum()
   }
 
   claim can_beat(millionths, available, rows)
