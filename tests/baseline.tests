@@ -1,12 +1,7 @@
 // Worked examples of the baseline that a lone payoff is measured from.
 
 import regret { Mixer }
-
-type Action = a | b | c
-
-fn new_mixer() -> Mixer<Action> { Mixer<Action>.new([:a, :b], floor: 10_000, id: 1) }
-
-fn regrets_of(mixer: Mixer<Action>) -> List<Text> { mixer.regrets().map(regret => "{regret}") }
+import ./helpers { Action, abc, new_mixer, regrets_of }
 
 // Chooses with the roll, expects that to be the action, and reports its payoff at once.
 fn play(edit mixer: Mixer<Action>, roll: regret.Roll, action: Action, payoff: Int) {
@@ -69,7 +64,7 @@ test "full reports, refused calls and abandoned choices add nothing to the mean"
 }
 
 test "an unavailable action isn't taken to have paid the baseline" {
-  var mixer = Mixer<Action>.new(Action.all, floor: 10_000, id: 1)
+  var mixer = new_mixer(abc)
   play(edit mixer, 0, :a, 100)
   mixer.report_payoff(mixer.choose(0, [:c]), 104)
   expect regrets_of(mixer) == ["4.000000", "-4.000000", "0.000000"]

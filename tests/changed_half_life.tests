@@ -1,18 +1,11 @@
 // Worked examples of changing the half-life in mid-play. Every roll is 0, and so chooses a.
 
 import regret { Mixer }
-
-type Action = a | b
-
-fn new_mixer(half_life: Int?) -> Mixer<Action> {
-  Mixer<Action>.new(Action.all, floor: 10_000, id: 1, half_life)
-}
-
-fn regrets_of(mixer: Mixer<Action>) -> List<Text> { mixer.regrets().map(regret => "{regret}") }
+import ./helpers { Action, new_mixer, regrets_of }
 
 // Leaves regrets of 4 and -4.
 fn after_first_report(half_life: Int?) -> Mixer<Action> {
-  var mixer = new_mixer(half_life)
+  var mixer = new_mixer(half_life: half_life)
   mixer.report_all(mixer.choose(0), [8, 0])
   mixer
 }
@@ -63,7 +56,7 @@ test "a longer half-life is counted from the last halving" {
 
 // Sets the half-life before each of 11 choices.
 fn halvings_when_set(before_odd: Int, before_even: Int) -> List<Int> {
-  var mixer = new_mixer(3), halvings = List<Int>()
+  var mixer = new_mixer(half_life: 3), halvings = List<Int>()
   mixer.set_half_life(before_odd)
   mixer.report_all(mixer.choose(0), [8, 0])
   for number in 2..=11 {
@@ -94,7 +87,7 @@ test "a half-life below 1 is refused, and the largest stops the fading" {
 }
 
 test "a half-life that's set later fades the lone payoffs from before it" {
-  var mixer = new_mixer(none)
+  var mixer = new_mixer(half_life: none)
   for payoff in [10, 14, 13] { mixer.report_payoff(mixer.choose(0), payoff) }
   expect regrets_of(mixer) == ["4.000000", "-5.010101"]
 
@@ -110,7 +103,7 @@ test "a half-life that's set later fades the lone payoffs from before it" {
 }
 
 test "a shorter half-life doesn't age a pending choice by halvings that never came" {
-  var mixer = new_mixer(each(none, 100))
+  var mixer = new_mixer(half_life: each(none, 100))
   choices = List.filled_by(10, _ => mixer.choose(0))
   mixer.set_half_life(1)
   mixer.report_all(choices[0], [8, 0])
@@ -123,7 +116,7 @@ test "a shorter half-life doesn't age a pending choice by halvings that never ca
 }
 
 test "a longer half-life doesn't undo the halvings since a pending choice" {
-  var mixer = new_mixer(1)
+  var mixer = new_mixer(half_life: 1)
   choices = List.filled_by(3, _ => mixer.choose(0))
   mixer.set_half_life(Int.max_value())
   mixer.report_all(choices[0], [8, 0])

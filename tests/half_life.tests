@@ -1,29 +1,22 @@
 // Worked examples of how old rounds fade. Every roll is 0, and so chooses the first action.
 
 import regret { Mixer }
-
-type Action = a | b | c
-
-fn new_mixer(half_life: Int?) -> Mixer<Action> {
-  Mixer<Action>.new([:a, :b], floor: 10_000, id: 1, half_life)
-}
-
-fn regrets_of(mixer: Mixer<Action>) -> List<Text> { mixer.regrets().map(regret => "{regret}") }
+import ./helpers { Action, abc, new_mixer, regrets_of }
 
 test "a half-life is any Int from 1 up, and can be read" {
   half_life = each(1, 2, Int.max_value())
-  expect new_mixer(half_life).half_life == half_life
-  expect Mixer<Action>.new(Action.all, floor: 0, id: 1).half_life is none
-  expect new_mixer(each(0, -1, Int.min_value())) fails :half_life_too_short
+  expect new_mixer(half_life: half_life).half_life == half_life
+  expect new_mixer(abc, floor: 0).half_life is none
+  expect new_mixer(half_life: each(0, -1, Int.min_value())) fails :half_life_too_short
 }
 
 test "a halving follows any choice that's due, and rounds every regret toward 0" {
-  var mixer = Mixer<Action>.new(Action.all, floor: 10_000, id: 1, half_life: 2)
+  var mixer = new_mixer(abc, half_life: 2)
   mixer.report_all(mixer.choose(0), [2, 0, 0])
   expect regrets_of(mixer) == ["1.333335", "-0.666665", "-0.666665"]
 
   before = copy mixer
-  expect mixer.choose(0, Action.all) fails :nothing_available
+  expect mixer.choose(0, abc) fails :nothing_available
   expect mixer == before
 
   mixer.abandon(mixer.choose(0, [:c]))
@@ -35,7 +28,7 @@ test "a halving follows any choice that's due, and rounds every regret toward 0"
 
 // Makes three choices, each with a full report, and expects the regrets along the way.
 fn after_three_rounds() -> Mixer<Action> {
-  var mixer = new_mixer(2)
+  var mixer = new_mixer(half_life: 2)
   mixer.report_all(mixer.choose(0), [1, 0])
   expect regrets_of(mixer) == ["0.500000", "-0.500000"]
 
@@ -57,7 +50,7 @@ test "the halving just after a choice halves what its report adds" {
 }
 
 test "without a half-life, nothing fades" {
-  var mixer = new_mixer(none)
+  var mixer = new_mixer(half_life: none)
   for payoffs in [[1, 0], [0, 1], [4, 0]] { mixer.report_all(mixer.choose(0), payoffs) }
   expect regrets_of(mixer) == ["2.500000", "-1.500000"]
   expect mixer.average_odds() == [663_333, 336_667]
@@ -65,7 +58,7 @@ test "without a half-life, nothing fades" {
 }
 
 test "regrets steer the odds until their last millionth has faded" {
-  var mixer = Mixer<Action>.new(Action.all, floor: 10_000, id: 1, half_life: 1)
+  var mixer = new_mixer(abc, half_life: 1)
   mixer.report_all(mixer.choose(0), [100, 10, -50])
   expect regrets_of(mixer) == ["40.000036", "-4.999963", "-34.999963"]
 
@@ -81,7 +74,7 @@ test "regrets steer the odds until their last millionth has faded" {
 }
 
 test "a late lone payoff keeps its odds, baseline and available actions through a halving" {
-  var mixer = Mixer<Action>.new(Action.all, floor: 100_000, id: 1, half_life: 3)
+  var mixer = new_mixer(abc, floor: 100_000, half_life: 3)
   mixer.report_payoff(mixer.choose(0), 10)
   mixer.report_all(mixer.choose(0), [9, 6, 0])
   expect regrets_of(mixer) == ["4.000008", "1.000008", "-4.999992"]
@@ -97,7 +90,7 @@ test "a late lone payoff keeps its odds, baseline and available actions through 
 }
 
 test "a late report fades by the age of its own choice" {
-  var mixer = new_mixer(2)
+  var mixer = new_mixer(half_life: 2)
   choices = List.filled_by(5, _ => mixer.choose(0))
   for (at, regret) in [(4, 4), (0, 5), (2, 7)] {
     mixer.report_all(choices[at], [8, 0])
@@ -109,7 +102,7 @@ test "a late report fades by the age of its own choice" {
 }
 
 test "a report settles its choice even if it's too old to add anything" {
-  var mixer = new_mixer(1)
+  var mixer = new_mixer(half_life: 1)
   oldest = mixer.choose(0)
   for _ in 0..200 { mixer.abandon(mixer.choose(0)) }
   mixer.report_all(oldest, [Int.max_value(), Int.min_value()])
@@ -118,7 +111,7 @@ test "a report settles its choice even if it's too old to add anything" {
 
 test "the largest lone payoff at the longest odds takes 104 halvings to fade away" {
   (halvings, millionths) = each((102, 3), (103, 1), (104, 0), (128, 0))
-  var mixer = Mixer<Action>.new([:a, :b], floor: 1, id: 1, half_life: 1)
+  var mixer = new_mixer(floor: 1, half_life: 1)
   mixer.report_payoff(mixer.choose(0), Int.min_value())
   mixer.report_all(mixer.choose(0), [0, 1])
   expect mixer.current_odds()[0] == 1
@@ -131,7 +124,7 @@ test "the largest lone payoff at the longest odds takes 104 halvings to fade awa
 
 test "a report that was too large is accepted once it has faded enough" {
   large = 9_000_000_000_000_000_000
-  var mixer = new_mixer(3)
+  var mixer = new_mixer(half_life: 3)
   first = mixer.choose(0)
   second = mixer.choose(0)
   mixer.report_all(first, [large, -large])
@@ -146,7 +139,7 @@ test "a report that was too large is accepted once it has faded enough" {
 
 test "a halving leaves the baseline where it is, and later payoffs move it more" {
   shift = each(0, -100, 9_000_000_000_000_000_000, -9_000_000_000_000_000_000)
-  var mixer = new_mixer(4)
+  var mixer = new_mixer(half_life: 4)
   for payoff in [10, 14, 13] { mixer.report_payoff(mixer.choose(0), payoff + shift) }
   expect regrets_of(mixer) == ["4.000000", "-5.010101"]
 
@@ -162,7 +155,7 @@ test "a halving leaves the baseline where it is, and later payoffs move it more"
 }
 
 test "a lone payoff joins the mean in full, however late" {
-  var mixer = new_mixer(1)
+  var mixer = new_mixer(half_life: 1)
   oldest = mixer.choose(0)
   mixer.report_payoff(mixer.choose(0), 0)
   for _ in 0..200 { mixer.abandon(mixer.choose(0)) }
@@ -175,7 +168,7 @@ test "a lone payoff joins the mean in full, however late" {
 }
 
 test "a choice made before any lone payoff is measured from the first, even after halvings" {
-  var mixer = new_mixer(3)
+  var mixer = new_mixer(half_life: 3)
   choices = List.filled_by(4, _ => mixer.choose(0))
   mixer.report_payoff(choices[3], 10)
   mixer.report_payoff(choices[2], 30)
@@ -187,7 +180,7 @@ test "a choice made before any lone payoff is measured from the first, even afte
 }
 
 test "the recent odds are even where the available actions' sums have faded to 0" {
-  var mixer = Mixer<Action>.new(Action.all, floor: 0, id: 1, half_life: 1)
+  var mixer = new_mixer(abc, floor: 0, half_life: 1)
   expect mixer.recent_odds() == [333_333, 333_333, 333_334]
 
   // The sum for b is 500,000 after its choice, and 18 more halvings leave 1.
@@ -198,7 +191,7 @@ test "the recent odds are even where the available actions' sums have faded to 0
   _ = mixer.choose(0, [:b, :c])
   expect mixer.recent_odds([:a]) == [0, 500_000, 500_000]
   expect mixer.average_odds([:a]) == [0, 1_000_000, 0]
-  expect mixer.recent_odds(Action.all) fails :nothing_available
+  expect mixer.recent_odds(abc) fails :nothing_available
 }
 
 test "the average is judged, unless the caller asks for the recent odds" {

@@ -2,17 +2,14 @@
 
 import random
 import regret { Choice, Mixer, total_shares }
+import ./helpers { Feedback, settle }
 
 // Rock, paper, scissors, where rock's win counts double. Best play is 1/4, 1/2, 1/4.
-const hands: List<List<Int>> = [[0, -1, 2], [1, 0, -1], [-2, 1, 0]]
-
-type Feedback = every_payoff | own_payoff
+const uneven_hands: List<List<Int>> = [[0, -1, 2], [1, 0, -1], [-2, 1, 0]]
 
 fn report(edit mixer: Mixer<Int>, ours: Choice<Int>, theirs: Choice<Int>, feedback: Feedback) {
-  match feedback {
-    :every_payoff => mixer.report_all(ours, hands.map(row => row[theirs.action]))
-    :own_payoff => mixer.report_payoff(ours, hands[ours.action][theirs.action])
-  }
+  payoffs = uneven_hands.map(row => row[theirs.action])
+  settle(edit mixer, ours, feedback.outcome(payoffs, ours.action))
 }
 
 // Two mixers play each other, and hear of each round `delay` rounds later.
@@ -36,7 +33,7 @@ fn loss_after_match(
     }
   }
 
-  first.exploitability(hands).loss.to_float()
+  first.exploitability(uneven_hands).loss.to_float()
 }
 
 // Even odds lose 0.333 a round in this game.
@@ -62,7 +59,7 @@ test "a rival's habit is punished, and so is the next one" {
   for (habit, answer, rounds) in [(0, 1, 1000), (1, 2, 10_000)] {
     for _ in 0..rounds {
       choice = mixer.choose(rng.below(total_shares))
-      mixer.report_payoff(choice, hands[choice.action][habit])
+      mixer.report_payoff(choice, uneven_hands[choice.action][habit])
     }
 
     expect mixer.current_odds()[answer] > 800_000
@@ -75,9 +72,10 @@ test "a rival who always sees the odds and plays the best reply causes little re
   var mixer = Mixer<Int>.new([0, 1, 2], floor: 0, id: 1)
   for round in 1..=10_000 {
     odds = mixer.current_odds()
-    earnings = [0, 1, 2].map(reply => [0, 1, 2].sum(action => odds[action] * hands[action][reply]))
+    earnings =
+      [0, 1, 2].map(reply => [0, 1, 2].sum(action => odds[action] * uneven_hands[action][reply]))
     reply = earnings.find_min_by(earned => earned) else panic("there are three replies")
-    mixer.report_all(mixer.choose(0), hands.map(row => row[reply]))
+    mixer.report_all(mixer.choose(0), uneven_hands.map(row => row[reply]))
     expect mixer.regrets().all(regret => regret.to_float() <= 3.0 * F64(3 * round).sqrt())
   }
 }

@@ -1,6 +1,7 @@
 // Compares the mixer with a model that keeps the whole history, and works everything out from it.
 
 import regret { Choice, Mixer, Roll, total_shares }
+import ./helpers { Feedback, Outcome, settle }
 
 // The model has its own, so that it would notice a change to the package's.
 const total: i128 = 1_000_000
@@ -10,9 +11,9 @@ type Floor = Int where 0 <= it <= 250_000
 type ShortHalfLife = Int where 1 <= it <= 5
 type AskedHalfLife = Int where -1 <= it <= 8
 
-// A step's u8 picks one of the choices so far, whether or not it has been settled.
-type Step = choose(Roll, [Bool; 4]) | settle(u8, Outcome) | set_half_life(AskedHalfLife)
-type Outcome = received(i32) | all_paid([i32; 4]) | abandoned
+// A step's u8 picks one of the choices so far, whether or not it has been settled. Its payoffs are
+// too small to take a regret out of range.
+type Step = choose(Roll, [Bool; 4]) | settle(u8, Feedback, [i32; 4]) | set_half_life(AskedHalfLife)
 
 data Round {
   odds: List<Int>,
@@ -143,18 +144,6 @@ fn regrets_for(history: [Round], events: [Event]) -> List<i128> {
   List<i128>.filled_by(4, action => regret_for(history, events, action))
 }
 
-fn settle<Action: Key + Copy + Owned>(
-  edit mixer: Mixer<Action>,
-  choice: Choice<Action>,
-  outcome: Outcome,
-) {
-  match outcome {
-    :received(payoff) => mixer.report_payoff(choice, payoff)
-    :all_paid(payoffs) => mixer.report_all(choice, payoffs.map(payoff => Int(payoff)))
-    :abandoned => mixer.abandon(choice)
-  }
-}
-
 // Takes the steps once with the half-life left alone, and once with its changes.
 fn compare<Action: Key + Copy + Owned>(
   actions: [Action],
@@ -214,9 +203,10 @@ fn replay<Action: Key + Copy + Owned>(
         recent = List<i128>.filled_by(4, action => recent_sum_for(history, events, action))
         expect mixer.recent_odds(closed).map(share => Int(share)) == odds_for(recent, is_open, 0)
       }
-      :settle(pick, outcome) => {
+      :settle(pick, feedback, payoffs) => {
         if choices.is_empty() { continue }
         at = Int(pick) % choices.size
+        outcome = feedback.outcome(payoffs.map(payoff => Int(payoff)), history[at].played)
         for other in actions.filter(action => action != choices[at].action) {
           expect settle(
             edit mixer,

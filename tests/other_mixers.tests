@@ -1,18 +1,15 @@
 // Gives one mixer's choices to another, as can happen after a restart.
 
-import regret { Choice, Mixer, Roll }
-
-type Action = a | b
-
-fn regrets_of(mixer: Mixer<Action>) -> List<Text> { mixer.regrets().map(regret => "{regret}") }
+import regret { Choice, Roll }
+import ./helpers { Action, Outcome, new_mixer, regrets_of, settle }
 
 test "a choice made at 99% isn't taken for another mixer's, made at 1%" {
-  var first = Mixer<Action>.new(Action.all, floor: 10_000, id: 1)
+  var first = new_mixer()
   first.report_all(first.choose(0), [1, 0])
   stray = first.choose(0)
   expect stray.action == :a and first.current_odds() == [990_000, 10_000]
 
-  var second = Mixer<Action>.new(Action.all, floor: 10_000, id: 2)
+  var second = new_mixer(id: 2)
   second.report_all(second.choose(0), [0, 1])
   own = second.choose(0)
   expect own.action == :a and second.current_odds() == [10_000, 990_000]
@@ -29,20 +26,10 @@ test "a choice made at 99% isn't taken for another mixer's, made at 1%" {
   expect first.report_payoff(stray, 1) succeeds
 }
 
-type Outcome = received(Int) | all_paid(List<Int>) | abandoned
-
-fn settle(edit mixer: Mixer<Action>, choice: Choice<Action>, outcome: Outcome) {
-  match outcome {
-    :received(payoff) => mixer.report_payoff(choice, payoff)
-    :all_paid(payoffs) => mixer.report_all(choice, payoffs)
-    :abandoned => mixer.abandon(choice)
-  }
-}
-
 // Both mixers get the same rolls, so their choices often have the same number and action.
 test "mixers refuse all of each other's choices" (ids: [Int; 2], rounds: List<(Roll, Outcome)>) {
   if ids[0] == ids[1] { return }
-  var mixers = ids.map(id => Mixer<Action>.new(Action.all, floor: 10_000, id))
+  var mixers = ids.map(id => new_mixer(id: id))
   var choices = List<(Int, Choice<Action>)>()
   for (roll, outcome) in rounds {
     for maker in 0..2 { choices.push((maker, mixers[maker].choose(roll))) }
@@ -60,7 +47,7 @@ test "mixers refuse all of each other's choices" (ids: [Int; 2], rounds: List<(R
 }
 
 test "mixers with the same id can't be told apart" {
-  var first = Mixer<Action>.new(Action.all, floor: 10_000, id: 7)
-  var second = Mixer<Action>.new(Action.all, floor: 10_000, id: 7)
+  var first = new_mixer(id: 7)
+  var second = new_mixer(id: 7)
   expect first.choose(0) == second.choose(0)
 }

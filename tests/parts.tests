@@ -1,13 +1,10 @@
 // Worked examples of how missed gain is measured against a choice's shares beyond the floor.
 
 import regret { Mixer }
-
-type Action = a | b | c | d
-
-fn regrets_of(mixer: Mixer<Action>) -> List<Text> { mixer.regrets().map(regret => "{regret}") }
+import ./helpers { Action, abc, new_mixer, regrets_of }
 
 fn after_first_report() -> Mixer<Action> {
-  var mixer = Mixer<Action>.new([:a, :b, :c], floor: 100_000, id: 1)
+  var mixer = new_mixer(abc, floor: 100_000)
   mixer.report_all(mixer.choose(0), [10, 0, -1000])
   mixer
 }
@@ -28,7 +25,7 @@ test "an unavailable action has no part" {
 }
 
 test "a lone payoff is divided by its whole chance, and every action loses the chosen one's part" {
-  var mixer = Mixer<Action>.new([:a, :b], floor: 100_000, id: 1)
+  var mixer = new_mixer(floor: 100_000)
   for (roll, payoff, regrets) in [
     (0, 10, "0.000000 0.000000"),
     (0, 14, "4.000000 -4.000000"),
@@ -51,7 +48,7 @@ test "the lone payoff of an action that had only the floor changes no other's re
 }
 
 test "if the floors took every share, the parts are even" {
-  var mixer = Mixer<Action>.new([:a, :b], floor: 500_000, id: 1)
+  var mixer = new_mixer(floor: 500_000)
   mixer.report_all(mixer.choose(0), [8, 0])
   expect regrets_of(mixer) == ["4.000000", "-4.000000"]
 
@@ -60,7 +57,7 @@ test "if the floors took every share, the parts are even" {
 }
 
 test "floors that take every share leave some spare once an action is unavailable" {
-  var mixer = Mixer<Action>.new(Action.all, floor: 250_000, id: 1)
+  var mixer = new_mixer(Action.all, floor: 250_000)
   mixer.report_all(mixer.choose(0), [8, 4, 0, 0])
   expect regrets_of(mixer) == ["5.000000", "1.000000", "-3.000000", "-3.000000"]
   expect mixer.current_odds() == [250_000, 250_000, 250_000, 250_000]
@@ -71,14 +68,14 @@ test "floors that take every share leave some spare once an action is unavailabl
 }
 
 test "a single share beyond the floors is the whole of the parts" {
-  var mixer = Mixer<Action>.new([:a, :b, :c], floor: 333_333, id: 1)
+  var mixer = new_mixer(abc, floor: 333_333)
   expect mixer.current_odds() == [333_333, 333_333, 333_334]
   mixer.report_all(mixer.choose(0), [Int.max_value(), -Int.max_value(), 0])
   expect regrets_of(mixer) == ["{Int.max_value()}.000000", "{-Int.max_value()}.000000", "0.000000"]
 }
 
 test "with no positive regret available, the highest has the odds but not the average" {
-  var mixer = Mixer<Action>.new([:a, :b, :c], floor: 10_000, id: 1)
+  var mixer = new_mixer(abc)
   var tied = copy mixer
   mixer.report_all(mixer.choose(0), [100, 10, -50])
   expect regrets_of(mixer) == ["80.000073", "-9.999927", "-69.999927"]

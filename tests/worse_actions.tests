@@ -3,11 +3,10 @@
 
 import random
 import regret { Mixer, total_shares }
-
-type Action = a | b | c
+import ./helpers { Action, abc, new_mixer }
 
 test "while the best action is unavailable, the next best is played" {
-  var rng = random.new(1), mixer = Mixer<Action>.new(Action.all, floor: 0, id: 1)
+  var rng = random.new(1), mixer = new_mixer(abc, floor: 0)
   for round in 1..=100_000 {
     unavailable: List<Action> = if round % 10 == 0 { [:a] } else { [] }
     choice = mixer.choose(rng.below(total_shares), unavailable)
@@ -18,7 +17,7 @@ test "while the best action is unavailable, the next best is played" {
 
 test "with a half-life and no floor, a mixer never goes back to a bad action" {
   var rng = random.new(1)
-  var mixer = Mixer<Action>.new(Action.all, floor: 0, id: 1, half_life: each(10, 100, 1000))
+  var mixer = new_mixer(abc, floor: 0, half_life: each(10, 100, 1000))
   for round in 1..=100_000 {
     if round >= 10_000 { expect mixer.current_odds() == [total_shares, 0, 0] }
     mixer.report_all(mixer.choose(rng.below(total_shares)), [1, 0, -1_000_000])
@@ -54,7 +53,7 @@ test "once payoffs have been steady for long, all but the best available actions
 
 test "with a floor, a very bad action doesn't hide which of the others is best" {
   var rng = random.new(1)
-  var mixer = Mixer<Action>.new(Action.all, floor: 16_666, id: 1, half_life: each(none, 1000))
+  var mixer = new_mixer(abc, floor: 16_666, half_life: each(none, 1000))
   for round in 1..=100_000 {
     if round >= 100 { expect mixer.current_odds() == [966_668, 16_666, 16_666] }
     mixer.report_all(mixer.choose(rng.below(total_shares)), [10, 0, -1000])
@@ -63,7 +62,7 @@ test "with a floor, a very bad action doesn't hide which of the others is best" 
 
 test "with lone payoffs too, the best action is found beside a very bad one" {
   var rng = random.new(each(1..=5)), best_count = 0
-  var mixer = Mixer<Action>.new(Action.all, floor: 16_666, id: 1)
+  var mixer = new_mixer(abc, floor: 16_666)
   for round in 1..=100_000 {
     choice = mixer.choose(rng.below(total_shares))
     if round > 50_000 and choice.action == :a { best_count += 1 }

@@ -1,10 +1,11 @@
-type Hand = rock | paper | scissors
+import regret { Amount, Choice, Mixer, WorstCase, total_shares }
+import ./helpers { Action, abc, new_mixer, regrets_of, with_baseline_of_zero }
 
 test "a new mixer shares evenly among the available actions" {
-  mixer = Mixer<Hand>.new(Hand.all, floor: 1000, id: 1)
+  mixer = new_mixer(abc, floor: 1000)
   expect mixer.current_odds() == [333_333, 333_333, 333_334]
-  expect mixer.current_odds([:paper]) == [500_000, 0, 500_000]
-  expect mixer.current_odds([:scissors, :rock, :rock]) == [0, total_shares, 0]
+  expect mixer.current_odds([:b]) == [500_000, 0, 500_000]
+  expect mixer.current_odds([:c, :a, :a]) == [0, total_shares, 0]
 }
 
 test "actions that can't be mixed are refused" {
@@ -22,67 +23,58 @@ test "the unavailable actions have to be known, and to leave one" {
   expect mixer.current_odds(["ask", "bid"]) fails :nothing_available
 }
 
-fn regrets_of(mixer: Mixer<Hand>) -> List<Text> { mixer.regrets().map(regret => "{regret}") }
-
 test "the roll picks among the available actions" {
-  var mixer = Mixer<Hand>.new(Hand.all, floor: 0, id: 1)
-  expect mixer.choose(333_332).action == :rock
-  expect mixer.choose(333_333).action == :paper
-  expect mixer.choose(total_shares - 1).action == :scissors
-  expect mixer.choose(0, [:rock]).action == :paper
-  expect mixer.choose(total_shares - 1, [:scissors]).action == :paper
+  var mixer = new_mixer(abc, floor: 0)
+  expect mixer.choose(333_332).action == :a
+  expect mixer.choose(333_333).action == :b
+  expect mixer.choose(total_shares - 1).action == :c
+  expect mixer.choose(0, [:a]).action == :b
+  expect mixer.choose(total_shares - 1, [:c]).action == :b
 }
 
 test "the odds follow the gain that was missed" {
-  var mixer = Mixer<Hand>.new(Hand.all, floor: 0, id: 1)
+  var mixer = new_mixer(abc, floor: 0)
   mixer.report_all(mixer.choose(0), [0, 3, -3])
   expect regrets_of(mixer) == ["0.000003", "3.000003", "-2.999997"]
-  mixer.report_all(mixer.choose(0, [:rock]), [99, -3, 1])
+  mixer.report_all(mixer.choose(0, [:a]), [99, -3, 1])
   expect regrets_of(mixer) == ["0.000003", "3.000003", "1.000003"]
-  expect mixer.current_odds([:rock]) == [0, 749_999, 250_001]
+  expect mixer.current_odds([:a]) == [0, 749_999, 250_001]
 }
 
 test "late payoffs are measured against the odds that they were chosen with" {
-  var mixer = Mixer<Hand>.new(Hand.all, floor: 0, id: 1)
-  late = mixer.choose(0, [:scissors])
-  mixer.report_all(mixer.choose(0, [:scissors]), [2, 0, 0])
+  var mixer = new_mixer(abc, floor: 0)
+  late = mixer.choose(0, [:c])
+  mixer.report_all(mixer.choose(0, [:c]), [2, 0, 0])
   expect mixer.current_odds() == [total_shares, 0, 0]
   mixer.report_all(late, [0, 10, 99])
   expect regrets_of(mixer) == ["-4.000000", "4.000000", "0.000000"]
 }
 
 test "a refused report can be made again, and an accepted one can't" {
-  var mixer = Mixer<Hand>.new(Hand.all, floor: 0, id: 1)
-  choice = mixer.choose(0, [:scissors])
+  var mixer = new_mixer(abc, floor: 0)
+  choice = mixer.choose(0, [:c])
   before = copy mixer
   expect mixer.report_all(choice, [1, 2]) fails :wrong_payoff_count
-  expect mixer.report_all(Choice { ..choice, action: :paper }, [1, 2, 3]) fails :not_pending
+  expect mixer.report_all(Choice { ..choice, action: :b }, [1, 2, 3]) fails :not_pending
   expect mixer == before
   mixer.report_all(choice, [1, 2, 3])
   expect mixer.report_all(choice, [1, 2, 3]) fails :not_pending
 }
 
 test "a regret can grow to the size of an Int, and no further" {
-  var mixer = Mixer<Hand>.new(Hand.all, floor: 0, id: 1)
-  first = mixer.choose(0, [:scissors])
-  second = mixer.choose(0, [:scissors])
+  var mixer = new_mixer(abc, floor: 0)
+  first = mixer.choose(0, [:c])
+  second = mixer.choose(0, [:c])
   mixer.report_all(first, [Int.max_value(), -Int.max_value(), 0])
-  expect mixer.regrets()[0].millionths == max_regret
+  expect mixer.regrets()[0].millionths == i128(Int.max_value()) * 1_000_000
   before = copy mixer
   expect mixer.report_all(second, [1, 0, 0]) fails :regret_too_large
   expect mixer == before
 }
 
-// The first lone payoff only sets the baseline, so this mixer has had one of 0.
-fn with_baseline_of_zero(floor: Share) -> Mixer<Hand> {
-  var mixer = Mixer<Hand>.new(Hand.all, floor, id: 1)
-  mixer.report_payoff(mixer.choose(0), 0)
-  mixer
-}
-
 test "a payoff is divided by the chance that its action had" {
   var mixer = with_baseline_of_zero(floor: 100_000)
-  mixer.report_payoff(mixer.choose(0, [:scissors]), 6)
+  mixer.report_payoff(mixer.choose(0, [:c]), 6)
   expect regrets_of(mixer) == ["6.000000", "-6.000000", "0.000000"]
   expect mixer.current_odds() == [800_000, 100_000, 100_000]
   mixer.report_payoff(mixer.choose(total_shares - 1), 2)  // The baseline is now 3.
@@ -91,17 +83,17 @@ test "a payoff is divided by the chance that its action had" {
 
 test "a late payoff is weighted by the odds that it was chosen with" {
   var mixer = with_baseline_of_zero(floor: 100_000)
-  late = mixer.choose(total_shares - 1, [:scissors])
-  mixer.report_payoff(mixer.choose(0, [:scissors]), 6)
+  late = mixer.choose(total_shares - 1, [:c])
+  mixer.report_payoff(mixer.choose(0, [:c]), 6)
 
-  // Paper's chance has gone from a half to a tenth, and scissors has become available.
-  expect late.action == :paper and mixer.current_odds() == [800_000, 100_000, 100_000]
+  // The chance of b has gone from a half to a tenth, and c has become available.
+  expect late.action == :b and mixer.current_odds() == [800_000, 100_000, 100_000]
   mixer.report_payoff(late, 1)
   expect regrets_of(mixer) == ["5.000000", "-5.000000", "0.000000"]
 }
 
 test "a choice is settled only once, in whichever way" {
-  var mixer = Mixer<Hand>.new(Hand.all, floor: 1, id: 1)
+  var mixer = new_mixer(abc, floor: 1)
   choice = mixer.choose(0)
   _ = mixer.choose(0)
   match each(0..3) {
@@ -118,8 +110,8 @@ test "a choice is settled only once, in whichever way" {
 }
 
 test "many choices can wait at once, and be reported in the opposite order" {
-  var mixer = with_baseline_of_zero(floor: 0), choices = List<Choice<Hand>>()
-  for _ in 0..5000 { choices.push(mixer.choose(0, [:scissors])) }
+  var mixer = with_baseline_of_zero(floor: 0), choices = List<Choice<Action>>()
+  for _ in 0..5000 { choices.push(mixer.choose(0, [:c])) }
   expect mixer.pending_count() == 5000 and mixer.choice_count == 5001
 
   for choice in choices.reversed() { mixer.report_payoff(choice, 1) }
@@ -138,10 +130,10 @@ test "a huge payoff at the longest odds is refused, and can be abandoned" {
 }
 
 test "the average is of the odds that the choices were made with" {
-  var mixer = Mixer<Hand>.new(Hand.all, floor: 0, id: 1)
+  var mixer = new_mixer(abc, floor: 0)
   expect mixer.average_odds() == [333_333, 333_333, 333_334]
 
-  mixer.report_all(mixer.choose(0, [:scissors]), [2, 0, 0])
+  mixer.report_all(mixer.choose(0, [:c]), [2, 0, 0])
   expect mixer.average_odds() == [500_000, 500_000, 0]
 
   // These count, though one is abandoned and the other is still pending.
@@ -151,22 +143,23 @@ test "the average is of the odds that the choices were made with" {
 }
 
 test "an unavailable action gets none of the average" {
-  var mixer = Mixer<Hand>.new(Hand.all, floor: 10, id: 1)
-  _ = mixer.choose(0, [:paper, :scissors])
-  expect mixer.average_odds([:rock]) == [0, 500_000, 500_000]
-  _ = mixer.choose(0, [:scissors])
-  expect mixer.average_odds([:scissors]) == [750_000, 250_000, 0]
-  expect mixer.average_odds([:rock]) == [0, total_shares, 0]
-  expect mixer.average_odds(Hand.all) fails :nothing_available
+  var mixer = new_mixer(abc, floor: 10)
+  _ = mixer.choose(0, [:b, :c])
+  expect mixer.average_odds([:a]) == [0, 500_000, 500_000]
+  _ = mixer.choose(0, [:c])
+  expect mixer.average_odds([:c]) == [750_000, 250_000, 0]
+  expect mixer.average_odds([:a]) == [0, total_shares, 0]
+  expect mixer.average_odds(abc) fails :nothing_available
 }
 
+// Rock, paper, scissors, which are a, b and c here.
 const hands: List<List<Int>> = [[0, -1, 1], [1, 0, -1], [-1, 1, 0]]
 
 test "the worst case is the rival's best reply to the average" {
-  var mixer = Mixer<Hand>.new(Hand.all, floor: 0, id: 1)
-  _ = mixer.choose(0, [:scissors])
+  var mixer = new_mixer(abc, floor: 0)
+  _ = mixer.choose(0, [:c])
   expect mixer.worst_case(hands) == WorstCase { reply: 1, payoff: Amount { millionths: -500_000 } }
-  expect mixer.worst_case(hands, [:rock])
+  expect mixer.worst_case(hands, [:a])
     == WorstCase { reply: 2, payoff: Amount { millionths: -1_000_000 } }
   expect mixer.worst_case([[4, 1, 2], [4, 3, 2], [0, 0, 0]]).reply == 1
 }
@@ -184,7 +177,7 @@ test "the first of several equally bad replies is named" {
 }
 
 test "a table has to have a full row for each action" {
-  mixer = Mixer<Hand>.new(Hand.all, floor: 0, id: 1)
+  mixer = new_mixer(abc, floor: 0)
   expect mixer.worst_case([]) fails :wrong_table_shape
   expect mixer.worst_case([[1], [2]]) fails :wrong_table_shape
   expect mixer.worst_case([[], [], []]) fails :wrong_table_shape
@@ -206,7 +199,7 @@ test "perfect play can't be exploited, even in a losing game" {
 }
 
 test "the best possible odds can't use an unavailable action either" {
-  found = Mixer<Hand>.new(Hand.all, floor: 0, id: 1).exploitability(hands, [:scissors])
+  found = new_mixer(abc, floor: 0).exploitability(hands, [:c])
   expect "{found.game_value} {found.loss}" == "-0.333333 0.166667"
 }
 
@@ -220,7 +213,7 @@ test "it's the average in whole shares that's judged" {
 }
 
 test "no odds do better than the game's value" (table: [[Int; 3]; 3], earlier: List<[i32; 3]>) {
-  var mixer = Mixer<Hand>.new(Hand.all, floor: 0, id: 1)
+  var mixer = new_mixer(abc, floor: 0)
   for payoffs in earlier {
     mixer.report_all(mixer.choose(0), payoffs.map(payoff => Int(payoff)))
   }
@@ -229,14 +222,14 @@ test "no odds do better than the game's value" (table: [[Int; 3]; 3], earlier: L
 }
 
 test "a mixer with one action always plays it, and has nothing to regret" {
-  var mixer = Mixer<Hand>.new([:rock], floor: total_shares, id: 1)
+  var mixer = new_mixer([:a], floor: total_shares)
   mixer.report_all(mixer.choose(0), [5])
   for payoff in [3, 9] { mixer.report_payoff(mixer.choose(0), payoff) }
   expect regrets_of(mixer) == ["0.000000"] and mixer.current_odds() == [total_shares]
 
   found = mixer.exploitability([[4, -2, 7, -2]])
   expect found.worst_case.reply == 1 and "{found.game_value} {found.loss}" == "-2.000000 0.000000"
-  expect mixer.choose(0, [:rock]) fails :nothing_available
+  expect mixer.choose(0, [:a]) fails :nothing_available
 }
 
 test "a half-life below 1 is the last reason to refuse a new mixer" {
