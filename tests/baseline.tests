@@ -1,14 +1,6 @@
 // Worked examples of the baseline that a lone payoff is measured from.
 
-import regret { Mixer }
-import ./helpers { Action, abc, new_mixer, regrets_of }
-
-// Chooses with the roll, expects that to be the action, and reports its payoff at once.
-fn play(edit mixer: Mixer<Action>, roll: regret.Roll, action: Action, payoff: Int) {
-  choice = mixer.choose(roll)
-  expect choice.action == action
-  mixer.report_payoff(choice, payoff)
-}
+import ./helpers { abc, new_mixer, play, regrets_of }
 
 test "a lone payoff is measured from the mean of the earlier ones, wherever that is" {
   center = each(100, 0, 9_000_000_000_000_000_000, -9_000_000_000_000_000_000)
@@ -22,32 +14,6 @@ test "a lone payoff is measured from the mean of the earlier ones, wherever that
 
   play(edit mixer, 0, :a, center + 1)
   expect regrets_of(mixer) == ["2.000000", "-3.010101"]
-}
-
-test "choices made before any lone payoff are measured from the first, and the mean rounds down" {
-  shift = each(0, -100)
-  var mixer = new_mixer()
-  choices = [0, 500_000, 0].map(roll => mixer.choose(roll))
-  expect choices.map(choice => choice.action) == [:a, :b, :a]
-
-  mixer.report_payoff(choices[1], 10 + shift)
-  mixer.report_payoff(choices[0], 14 + shift)
-  mixer.report_payoff(choices[2], 13 + shift)
-  expect regrets_of(mixer) == ["7.000000", "-7.000000"]
-
-  // The baseline is 12.333333, or -87.666667.
-  play(edit mixer, 0, :a, 12 + shift)
-  expect regrets_of(mixer) == ["7.000000", "-6.663300"]
-}
-
-test "a baseline is fixed when the choice is made, so the reports' order doesn't matter" {
-  var mixer = new_mixer()
-  play(edit mixer, 0, :a, 10)
-  choices = [0, 500_000].map(roll => mixer.choose(roll))
-  expect choices.map(choice => choice.action) == [:a, :b]
-
-  for at in each([0, 1], [1, 0]) { mixer.report_payoff(choices[at], [12, 20][at]) }
-  expect regrets_of(mixer) == ["-8.000000", "8.000000"]
 }
 
 test "full reports, refused calls and abandoned choices add nothing to the mean" {

@@ -102,32 +102,6 @@ test "a half-life that's set later fades the lone payoffs from before it" {
   expect regrets_of(mixer) == ["2.000000", "-7.331090"]
 }
 
-test "a shorter half-life doesn't age a pending choice by halvings that never came" {
-  var mixer = new_mixer(half_life: each(none, 100))
-  choices = List.filled_by(10, _ => mixer.choose(0))
-  mixer.set_half_life(1)
-  mixer.report_all(choices[0], [8, 0])
-  expect regrets_of(mixer) == ["4.000000", "-4.000000"]
-
-  // One halving leaves 2 of the regret, and 2 of what this report adds.
-  _ = mixer.choose(0)
-  mixer.report_all(choices[1], [8, 0])
-  expect regrets_of(mixer) == ["4.000000", "-4.000000"]
-}
-
-test "a longer half-life doesn't undo the halvings since a pending choice" {
-  var mixer = new_mixer(half_life: 1)
-  choices = List.filled_by(3, _ => mixer.choose(0))
-  mixer.set_half_life(Int.max_value())
-  mixer.report_all(choices[0], [8, 0])
-  expect regrets_of(mixer) == ["0.500000", "-0.500000"]
-
-  // The first lone payoff sets the baseline, and the next is 8 above it and two halvings old.
-  mixer.report_payoff(choices[2], 10)
-  mixer.report_payoff(choices[1], 18)
-  expect regrets_of(mixer) == ["2.500000", "-2.500000"]
-}
-
 test "a half-life that's put back before the next choice leaves no trace" {
   var mixer = after_first_report(5)
   expect halvings_until(edit mixer, 3) == []

@@ -1,6 +1,6 @@
 // What several files of tests share.
 
-import regret { Choice, Mixer, Share }
+import regret { Choice, Mixer, Roll, Share }
 
 // The actions of the worked examples. A roll of 0 chooses the first that has any share.
 pub type Action = a | b | c | d
@@ -21,6 +21,13 @@ pub fn with_baseline_of_zero(floor: Share) -> Mixer<Action> {
   var mixer = new_mixer(abc, floor)
   mixer.report_payoff(mixer.choose(0), 0)
   mixer
+}
+
+// Chooses with the roll, expects that to be the action, and reports its payoff at once.
+pub fn play(edit mixer: Mixer<Action>, roll: Roll, action: Action, payoff: Int) {
+  choice = mixer.choose(roll)
+  expect choice.action == action
+  mixer.report_payoff(choice, payoff)
 }
 
 pub fn regrets_of(mixer: Mixer<Action>) -> List<Text> { mixer.regrets().map(regret => "{regret}") }

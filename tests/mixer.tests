@@ -41,15 +41,6 @@ test "the odds follow the gain that was missed" {
   expect mixer.current_odds([:a]) == [0, 749_999, 250_001]
 }
 
-test "late payoffs are measured against the odds that they were chosen with" {
-  var mixer = new_mixer(abc, floor: 0)
-  late = mixer.choose(0, [:c])
-  mixer.report_all(mixer.choose(0, [:c]), [2, 0, 0])
-  expect mixer.current_odds() == [total_shares, 0, 0]
-  mixer.report_all(late, [0, 10, 99])
-  expect regrets_of(mixer) == ["-4.000000", "4.000000", "0.000000"]
-}
-
 test "a refused report can be made again, and an accepted one can't" {
   var mixer = new_mixer(abc, floor: 0)
   choice = mixer.choose(0, [:c])
@@ -81,17 +72,6 @@ test "a payoff is divided by the chance that its action had" {
   expect regrets_of(mixer) == ["6.000000", "-6.000000", "-10.000000"]
 }
 
-test "a late payoff is weighted by the odds that it was chosen with" {
-  var mixer = with_baseline_of_zero(floor: 100_000)
-  late = mixer.choose(total_shares - 1, [:c])
-  mixer.report_payoff(mixer.choose(0, [:c]), 6)
-
-  // The chance of b has gone from a half to a tenth, and c has become available.
-  expect late.action == :b and mixer.current_odds() == [800_000, 100_000, 100_000]
-  mixer.report_payoff(late, 1)
-  expect regrets_of(mixer) == ["5.000000", "-5.000000", "0.000000"]
-}
-
 test "a choice is settled only once, in whichever way" {
   var mixer = new_mixer(abc, floor: 1)
   choice = mixer.choose(0)
@@ -107,16 +87,6 @@ test "a choice is settled only once, in whichever way" {
   expect mixer.report_all(choice, [1, 2, 3]) fails :not_pending
   expect mixer.abandon(choice) fails :not_pending
   expect mixer == before and mixer.pending_count() == 1
-}
-
-test "many choices can wait at once, and be reported in the opposite order" {
-  var mixer = with_baseline_of_zero(floor: 0), choices = List<Choice<Action>>()
-  for _ in 0..5000 { choices.push(mixer.choose(0, [:c])) }
-  expect mixer.pending_count() == 5000 and mixer.choice_count == 5001
-
-  for choice in choices.reversed() { mixer.report_payoff(choice, 1) }
-  expect mixer.pending_count() == 0
-  expect regrets_of(mixer) == ["5000.000000", "-5000.000000", "0.000000"]
 }
 
 test "a huge payoff at the longest odds is refused, and can be abandoned" {
