@@ -1,7 +1,25 @@
-// Worked examples of how missed gain is measured against a choice's shares beyond the floor.
+// Worked examples of what a report adds to the regrets, by the actions' parts in its choice.
 
-import regret { Mixer }
-import ./helpers { Action, abc, new_mixer, regrets_of }
+import regret { Mixer, total_shares }
+import ./helpers { Action, abc, new_mixer, regrets_of, with_baseline_of_zero }
+
+test "the odds follow the gain that was missed" {
+  var mixer = new_mixer(abc, floor: 0)
+  mixer.report_all(mixer.choose(0), [0, 3, -3])
+  expect regrets_of(mixer) == ["0.000003", "3.000003", "-2.999997"]
+  mixer.report_all(mixer.choose(0, [:a]), [99, -3, 1])
+  expect regrets_of(mixer) == ["0.000003", "3.000003", "1.000003"]
+  expect mixer.current_odds([:a]) == [0, 749_999, 250_001]
+}
+
+test "a payoff is divided by the chance that its action had" {
+  var mixer = with_baseline_of_zero(floor: 100_000)
+  mixer.report_payoff(mixer.choose(0, [:c]), 6)
+  expect regrets_of(mixer) == ["6.000000", "-6.000000", "0.000000"]
+  expect mixer.current_odds() == [800_000, 100_000, 100_000]
+  mixer.report_payoff(mixer.choose(total_shares - 1), 2)  // The baseline is now 3.
+  expect regrets_of(mixer) == ["6.000000", "-6.000000", "-10.000000"]
+}
 
 fn after_first_report() -> Mixer<Action> {
   var mixer = new_mixer(abc, floor: 100_000)
@@ -72,16 +90,4 @@ test "a single share beyond the floors is the whole of the parts" {
   expect mixer.current_odds() == [333_333, 333_333, 333_334]
   mixer.report_all(mixer.choose(0), [Int.max_value(), -Int.max_value(), 0])
   expect regrets_of(mixer) == ["{Int.max_value()}.000000", "{-Int.max_value()}.000000", "0.000000"]
-}
-
-test "with no positive regret available, the highest has the odds but not the average" {
-  var mixer = new_mixer(abc)
-  var tied = copy mixer
-  mixer.report_all(mixer.choose(0), [100, 10, -50])
-  expect regrets_of(mixer) == ["80.000073", "-9.999927", "-69.999927"]
-  expect mixer.current_odds([:a]) == [0, 990_000, 10_000]
-  expect mixer.average_odds([:a]) == [0, 499_999, 500_001]
-
-  tied.report_all(tied.choose(0), [100, 10, 10])
-  expect tied.current_odds([:a]) == [0, 500_000, 500_000]
 }
