@@ -2,41 +2,18 @@
 //
 // A generic function is proved only for the types that it's called with, so this makes every call
 // of a mixer with each common kind of action. A rule about several calls is a function that makes
-// them.
+// them. Those are below, except that a shift changes nothing, which is in core/proofs/shift.stet.
 
 import ./core/amount { millionths_per_unit }
 import ./core/decision { Decision }
 import ./core/fading
-import ./core/shift
-import ./regret { Choice, Judged, Mixer, Problem, Roll, Share, total_shares }
+import ./core/proofs/session { Change, Session, apply }
+import ./core/proofs/shift
+import ./regret { Mixer, Problem, Roll, total_shares }
 
 pub type Hand = rock | paper | scissors
 pub type Order = hold | buy(Lot) | sell(Lot)
 pub data Lot { symbol: Text, count: Int }
-
-// Each way in which a mixer can change.
-pub type Change<Action: Key + Copy + Owned> =
-  | choose(Roll, List<Action>)
-  | report_all(Choice<Action>, List<Int>)
-  | report_payoff(Choice<Action>, Int)
-  | abandon(Choice<Action>)
-  | set_half_life(Int)
-
-pub data Session<Action: Key + Copy + Owned> {
-  actions: List<Action>,
-  floor: Share,
-  id: Int,
-  other_id: Int,
-  half_life: Int?,
-  new_half_life: Int,
-  changes: List<Change<Action>>,
-  unavailable: List<Action>,
-  table: List<List<Int>>,
-  judged: Judged,
-  roll: Roll,
-  payoff: Int,
-  amount: Int,
-}
 
 pub fn play_with_ints(session: Session<Int>) { play(session) }
 pub fn play_with_texts(session: Session<Text>) { play(session) }
@@ -60,7 +37,7 @@ fn play<Action: Key + Copy + Owned>(session: Session<Action>) {
     for again in session.changes { _ = settles_twice(edit mixer, first, session.changes, again) }
   }
 
-  _ = ignores_a_shift(session, session.amount)
+  _ = shift.ignores_a_shift(session, session.amount)
   _ = halves_when_due(session)
   _ = halves_evenly_if_unchanged(session)
   _ = keeps_what_was_learned(edit mixer, session.new_half_life, session.unavailable)
@@ -98,7 +75,7 @@ fn settles_twice<Action: Key + Copy + Owned>(
   choice = first.settled() else return false
   apply(edit mixer, first) catch _ { return false }
   for change in between {
-    invariant choice.number < mixer.choice_count and mixer.remembered(choice) is none
+    invariant choice.number < mixer.choice_count and mixer.pending.get(choice) is none
 
     apply(edit mixer, change) catch _ { continue }
   }
@@ -121,9 +98,9 @@ fn pay_late<Action: Key + Copy + Owned>(
   claim if succeeds { result }
 
   shares = mixer.current_odds(unavailable)
-  spec heard = mixer.tally()
+  spec heard = mixer.lone_payoffs
   choice = mixer.choose(roll, unavailable)
-  spec made = mixer.remembered(choice)
+  spec made = mixer.pending.get(choice)
   prove made is some(decision) and heard.has_mean(decision.baseline)
   prove made is some(decision)
     and if decision.baseline is some(mean) { mean == mean_of(heard.sum(), heard.count) }
@@ -132,7 +109,7 @@ fn pay_late<Action: Key + Copy + Owned>(
   for change in between {
     invariant age == mixer.halvings_since(choice)
     invariant mixer.actions == (old mixer).actions and choice.number < mixer.choice_count
-    invariant identical(mixer.remembered(choice), made)
+    invariant identical(mixer.pending.get(choice), made)
 
     if change.settled() != choice {
       apply(edit mixer, change) catch _ { continue }
@@ -146,7 +123,7 @@ fn pay_late<Action: Key + Copy + Owned>(
   spec baseline = if heard.count > 0 {
     mean_of(heard.sum(), heard.count)
   } else {
-    (mixer.tally().first else 0) * millionths_per_unit
+    (mixer.lone_payoffs.first else 0) * millionths_per_unit
   }
 
   spec excess = payoff * millionths_per_unit - baseline
@@ -198,7 +175,7 @@ fn halves_when_due<Action: Key + Copy + Owned>(session: Session<Action>) -> Proo
   spec var waited = 0
   spec var is_on_time = true
   for change in session.changes {
-    invariant is_on_time and mixer.half_life == in_force and mixer.choices_since_halving() == waited
+    invariant is_on_time and mixer.half_life == in_force and mixer.since_halving == waited
 
     apply(edit mixer, change) catch _ { continue }
     spec in_force = if change is :set_half_life(asked) { asked } else { in_force }
@@ -223,7 +200,7 @@ fn halves_evenly_if_unchanged<Action: Key + Copy + Owned>(
   var mixer = Mixer<Action>.new(session.actions, session.floor, session.id, period)
   for change in session.changes {
     invariant mixer.half_life == period
-    invariant mixer.choices_since_halving() == mixer.choice_count % period
+    invariant mixer.since_halving == mixer.choice_count % period
 
     if change is :set_half_life(asked) and asked != period { continue }
     apply(edit mixer, change) catch _ { continue }
@@ -249,147 +226,4 @@ fn keeps_what_was_learned<Action: Key + Copy + Owned>(
     and mixer.average_odds(unavailable) == before.average_odds(unavailable)
     and mixer.recent_odds(unavailable) == before.recent_odds(unavailable)
     and mixer.pending_count() == before.pending_count()
-}
-
-// Adding the same amount to every payoff changes no choice, no regret and no odds, nor which calls
-// are refused. That's for as long as each payoff is still an Int.
-fn ignores_a_shift<Action: Key + Copy + Owned>(session: Session<Action>, amount: Int) -> Bool
-    fails Problem {
-  claim if succeeds { result }
-
-  var plain = Mixer<Action>.new(session.actions, session.floor, session.id, session.half_life)
-  var shifted = copy plain
-  for change in session.changes {
-    invariant shifted.is_shifted(plain, amount)
-
-    is_alike = match change {
-      :choose(roll, unavailable) =>
-        choose_alike(edit shifted, edit plain, amount, roll, unavailable)
-      :report_all(choice, payoffs) =>
-        report_all_alike(edit shifted, edit plain, amount, choice, payoffs)
-      :report_payoff(choice, payoff) =>
-        report_payoff_alike(edit shifted, edit plain, amount, choice, payoff)
-      :abandon(_) | :set_half_life(_) =>
-        accepts(edit shifted, change) == accepts(edit plain, change)
-    }
-
-    if not is_alike { return false }
-  }
-
-  shifted.regrets() == plain.regrets()
-    and shifted.current_odds(session.unavailable) == plain.current_odds(session.unavailable)
-    and shifted.average_odds(session.unavailable) == plain.average_odds(session.unavailable)
-    and shifted.recent_odds(session.unavailable) == plain.recent_odds(session.unavailable)
-}
-
-// Each of these makes one call of both mixers, and says whether the two calls ended alike.
-
-fn choose_alike<Action: Key + Copy + Owned>(
-  edit shifted: Mixer<Action>,
-  edit plain: Mixer<Action>,
-  amount: Int,
-  roll: Roll,
-  unavailable: [Action],
-) -> Bool {
-  proved require shifted.is_shifted(plain, amount)
-
-  claim result and shifted.is_shifted(plain, amount)
-
-  proof shift.moves_the_mean(shifted.tally(), plain.tally(), amount)
-  proof shift.survives_a_halving(shifted.tally(), plain.tally(), amount)
-  our_odds: List<Share>? = shifted.current_odds(unavailable) catch _ { none }
-  their_odds: List<Share>? = plain.current_odds(unavailable) catch _ { none }
-  prove our_odds == their_odds
-  prove shifted.allowed(unavailable) == plain.allowed(unavailable)
-  spec available = plain.allowed(unavailable)
-
-  ours: Choice<Action>? = shifted.choose(roll, unavailable) catch _ { none }
-  theirs: Choice<Action>? = plain.choose(roll, unavailable) catch _ { none }
-  prove (ours is none) == (theirs is none)
-  prove shifted.has_just_halved() == plain.has_just_halved()
-  prove shift.of_tally(shifted.tally(), plain.tally(), amount)
-  prove if ours is some(a) {
-    shifted.remembered(a) is some(moved)
-      and our_odds == moved.shares
-      and moved.available == available
-  }
-
-  prove if theirs is some(b) {
-    plain.remembered(b) is some(made) and their_odds == made.shares and made.available == available
-  }
-
-  prove if ours is some(a) and theirs is some(b) {
-    shift.of_decision(shifted.remembered(a), plain.remembered(b), amount)
-  }
-
-  prove ours == theirs
-  ours == theirs
-}
-
-fn report_all_alike<Action: Key + Copy + Owned>(
-  edit shifted: Mixer<Action>,
-  edit plain: Mixer<Action>,
-  amount: Int,
-  choice: Choice<Action>,
-  payoffs: [Int],
-) -> Bool {
-  proved require shifted.is_shifted(plain, amount)
-
-  claim result and shifted.is_shifted(plain, amount)
-
-  more = payoffs.map(payoff => payoff + amount)
-  proof shift.keeps_missed_gains(
-    shifted.remembered(choice),
-    plain.remembered(choice),
-    amount,
-    more,
-    payoffs,
-  )
-  accepts(edit shifted, :report_all(choice, more))
-    == accepts(edit plain, :report_all(choice, payoffs))
-}
-
-fn report_payoff_alike<Action: Key + Copy + Owned>(
-  edit shifted: Mixer<Action>,
-  edit plain: Mixer<Action>,
-  amount: Int,
-  choice: Choice<Action>,
-  payoff: Int,
-) -> Bool {
-  proved require shifted.is_shifted(plain, amount)
-
-  claim result and shifted.is_shifted(plain, amount)
-
-  proof shift.keeps_estimated_gains(
-    shifted.remembered(choice),
-    plain.remembered(choice),
-    amount,
-    payoff,
-    plain.tally().first else payoff,
-  )
-  accepts(edit shifted, :report_payoff(choice, payoff + amount))
-    == accepts(edit plain, :report_payoff(choice, payoff))
-}
-
-fn accepts<Action: Key + Copy + Owned>(edit mixer: Mixer<Action>, change: Change<Action>) -> Bool {
-  apply(edit mixer, change) catch _ { return false }
-  true
-}
-
-fn Change.settled(self) -> Choice<Action>? {
-  match self {
-    :choose(_, _) | :set_half_life(_) => none
-    :report_all(choice, _) | :report_payoff(choice, _) | :abandon(choice) => choice
-  }
-}
-
-fn apply<Action: Key + Copy + Owned>(edit mixer: Mixer<Action>, change: Change<Action>)
-    fails Problem {
-  match change {
-    :choose(roll, unavailable) => _ = mixer.choose(roll, unavailable)
-    :report_all(choice, payoffs) => mixer.report_all(choice, payoffs)
-    :report_payoff(choice, payoff) => mixer.report_payoff(choice, payoff)
-    :abandon(choice) => mixer.abandon(choice)
-    :set_half_life(half_life) => mixer.set_half_life(half_life)
-  }
 }

@@ -14,7 +14,6 @@ import ./core/mix
 import ./core/odds { Score }
 import ./core/payoff_table
 import ./core/problem
-import ./core/shift
 
 // Odds always add up to exactly this.
 pub const total_shares = odds.total_shares
@@ -43,14 +42,14 @@ pub type Mixer<Action: Key + Copy + Owned> {
   pub readonly floor: Share,
   pub readonly id: Int,
   pub readonly half_life: HalfLife?,
-  regret: List<Regret>,
-  played: List<ShareSum>,  // The sum of the shares that each choice was made with.
-  recent: List<ShareSum>,  // The same sum, but halved at each halving.
+  internal readonly regret: List<Regret>,
+  internal readonly played: List<ShareSum>,  // The shares that the choices were made with.
+  internal readonly recent: List<ShareSum>,  // The same, but halved at each halving.
   pub readonly choice_count: Size,
-  halving_count: Size,
-  since_halving: Size,  // The choices since the last halving, or all of them if there's been none.
-  pending: Map<Choice<Action>, Decision>,
-  lone_payoffs: Tally,
+  internal readonly halving_count: Size,
+  internal readonly since_halving: Size,  // The choices since the last halving, or since the start.
+  internal readonly pending: Map<Choice<Action>, Decision>,
+  internal readonly lone_payoffs: Tally,
 }
   claim 1 <= @actions.size <= total_shares and @floor * @actions.size <= total_shares
   claim every i, action in @actions { not @actions[..i].has(action) }
@@ -522,41 +521,15 @@ internal spec fn Mixer.leaves_a_choice(self, unavailable: [Action]) -> Bool {
 
 internal spec fn Mixer.has_just_halved(self) -> Bool { @choice_count > 0 and @since_halving == 0 }
 
-internal spec fn Mixer.choices_since_halving(self) -> Int { @since_halving }
-
 // This includes one that came just after the choice.
 internal spec fn Mixer.halvings_since(self, choice: Choice<Action>) -> Int {
   made = @pending.get(choice) else return 0
   @halving_count - made.halvings_before
 }
 
-internal spec fn Mixer.remembered(self, choice: Choice<Action>) -> Decision? {
-  @pending.get(choice)
-}
-
-internal spec fn Mixer.tally(self) -> Tally { @lone_payoffs }
-
 // Whether what's remembered of every choice but this one is as it was.
 spec fn Mixer.keeps_others(self, before: Mixer<Action>, choice: Choice<Action>) -> Bool {
   every other: Choice<Action> {
     other == choice or identical(@pending.get(other), before.pending.get(other))
   }
-}
-
-// Whether this mixer is as `plain` would be if each of its payoffs had been `amount` more.
-internal spec fn Mixer.is_shifted(self, plain: Mixer<Action>, amount: Int) -> Bool {
-  @actions == plain.actions
-    and @floor == plain.floor
-    and @id == plain.id
-    and @half_life == plain.half_life
-    and @regret == plain.regret
-    and @played == plain.played
-    and @recent == plain.recent
-    and @choice_count == plain.choice_count
-    and @halving_count == plain.halving_count
-    and @since_halving == plain.since_halving
-    and shift.of_tally(@lone_payoffs, plain.lone_payoffs, amount)
-    and every choice: Choice<Action> {
-      shift.of_decision(@pending.get(choice), plain.pending.get(choice), amount)
-    }
 }
