@@ -101,10 +101,14 @@ fn pay_late<Action: Key + Copy + Owned>(
   spec heard = mixer.lone_payoffs
   choice = mixer.choose(roll, unavailable)
   spec made = mixer.pending.get(choice)
+
+  // The choice keeps the mean of the lone payoffs so far. `choose` gives that by its bounds, and
+  // the rule below by a division.
   prove made is some(decision) and heard.has_mean(decision.baseline)
   prove made is some(decision)
     and if decision.baseline is some(mean) { mean == mean_of(heard.sum(), heard.count) }
 
+  // Other calls leave what's remembered of the choice alone, except that each halving ages it.
   spec var age = if mixer.has_just_halved() { 1 } else { 0 }
   for change in between {
     invariant age == mixer.halvings_since(choice)
@@ -120,19 +124,49 @@ fn pay_late<Action: Key + Copy + Owned>(
   before = mixer.regrets()
   mixer.report_payoff(choice, payoff)
   after = mixer.regrets()
+  spec first = mixer.lone_payoffs.first else 0
   spec baseline = if heard.count > 0 {
     mean_of(heard.sum(), heard.count)
   } else {
-    (mixer.lone_payoffs.first else 0) * millionths_per_unit
+    first * millionths_per_unit
   }
 
   spec excess = payoff * millionths_per_unit - baseline
   spec share = if made is some(decision) { decision.shares[decision.chosen] } else { 0 }
   spec lost = lost_by_all(excess, share, mixer.floor, mixer.allowed(unavailable))
+
+  // `report_payoff` claims its gains in terms of the Decision, and these steps restate them in
+  // terms of what the caller saw. Taking one term at a time keeps the products and quotients quick
+  // to prove.
   prove made is some(decision)
     and decision.floor == mixer.floor
     and decision.available == mixer.allowed(unavailable)
+  prove made is some(decision)
+    and baseline == if decision.baseline is some(mean) { mean } else { first * millionths_per_unit }
   proof is_what_all_lose(made, excess)
+  prove made is some(decision) and decision.lost(excess) == lost
+  prove made is some(decision) and every i, is_available in decision.available {
+    decision.estimated_gain(payoff, first, i)
+      == if i == decision.chosen {
+        excess * total_shares / share - lost
+      } else if is_available {
+        -lost
+      } else {
+        0
+      }
+  }
+
+  // No action is listed twice, so the chosen one can be told by its position.
+  prove made is some(decision) and every i, action in mixer.actions {
+    (action == choice.action) == (i == decision.chosen)
+      and decision.available[i] == not unavailable.has(action)
+  }
+
+  // This is the claim of `report_payoff`, in terms of `regrets`.
+  prove made is some(decision) and every i in 0..mixer.actions.size {
+    after[i].millionths - before[i].millionths
+      == fading.halved(decision.estimated_gain(payoff, first, i), age)
+  }
 
   proof_only(
     every i,
@@ -147,13 +181,17 @@ fn pay_late<Action: Key + Copy + Owned>(
   )
 }
 
-// If the floors took every share, the chosen action's part is its chance, and the two cancel.
+// What every available action loses by a lone payoff. This says it apart from `Decision.lost`, from
+// the numbers that a caller knows, so that a slip there can't change the rule too. If the floors
+// took every share, the chosen action's part is its chance, and the two cancel.
 spec fn lost_by_all(excess: Int, share: Int, floor: Int, available: [Bool]) -> Int {
   spare = total_shares - floor * available.count(is_available => is_available)
   if spare <= 0 { return excess }
   excess * total_shares * (share - floor) / (max(share, 1) * spare)
 }
 
+// The two ways of saying it agree. That's a fact about quotients alone, and is far quicker to prove
+// here than among all that `pay_late` knows.
 proof fn is_what_all_lose(made: Decision?, excess: Int) {
   claim if made is some(decision) {
     decision.lost(excess)

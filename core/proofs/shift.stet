@@ -101,19 +101,29 @@ fn choose_alike<Action: Key + Copy + Owned>(
 
   claim result and is_shifted_mixer(shifted, plain, amount)
 
+  // `choose` reads the mean and may halve the tally, and neither undoes the shift.
   proof moves_the_mean(shifted.lone_payoffs, plain.lone_payoffs, amount)
   proof survives_a_halving(shifted.lone_payoffs, plain.lone_payoffs, amount)
+
+  // These two calls are only here to make the proof quick. `choose` claims that it draws from
+  // `current_odds`, and showing first that those are equal saves a search several times as long.
   our_odds: List<Share>? = shifted.current_odds(unavailable) catch _ { none }
   their_odds: List<Share>? = plain.current_odds(unavailable) catch _ { none }
   prove our_odds == their_odds
+
+  // The mixers have the same actions, so the same ones are available.
   prove shifted.allowed(unavailable) == plain.allowed(unavailable)
   spec available = plain.allowed(unavailable)
 
   ours: Choice<Action>? = shifted.choose(roll, unavailable) catch _ { none }
   theirs: Choice<Action>? = plain.choose(roll, unavailable) catch _ { none }
+
+  // Both calls are refused or neither is, and both halve or neither does.
   prove (ours is none) == (theirs is none)
   prove shifted.has_just_halved() == plain.has_just_halved()
   prove is_shifted_tally(shifted.lone_payoffs, plain.lone_payoffs, amount)
+
+  // Each mixer remembers the odds and the available actions from above.
   prove if ours is some(a) {
     shifted.pending.get(a) is some(moved)
       and our_odds == moved.shares
@@ -122,6 +132,17 @@ fn choose_alike<Action: Key + Copy + Owned>(
 
   prove if theirs is some(b) {
     plain.pending.get(b) is some(made) and their_odds == made.shares and made.available == available
+  }
+
+  // So the same roll draws the same action, and only the baseline has moved.
+  prove if ours is some(a) and theirs is some(b) {
+    shifted.pending.get(a) is some(moved)
+      and plain.pending.get(b) is some(made)
+      and moved.shares == made.shares
+      and moved.chosen == made.chosen
+      and (old shifted).lone_payoffs.has_mean(moved.baseline)
+      and (old plain).lone_payoffs.has_mean(made.baseline)
+      and is_shifted_baseline(moved.baseline, made.baseline, amount)
   }
 
   prove if ours is some(a) and theirs is some(b) {
@@ -267,9 +288,14 @@ proof fn moves_the_sum(
   if count > 0 {
     moves_the_sum(moved, made, more, payoffs, amount, count - 1)
 
-    // The last action has the same part in both, and is paid `amount` more.
-    prove moved.part(count - 1) * more[count - 1]
-      == made.part(count - 1) * payoffs[count - 1] + amount * made.part(count - 1)
+    // Each sum grows by the last action, which has the same part in both and is paid `amount` more.
+    last = count - 1
+    prove moved.part(last) == made.part(last)
+    prove made.sum_of_parts(count) == made.sum_of_parts(last) + made.part(last)
+    prove made.parts_times_payoffs(payoffs, count)
+      == made.parts_times_payoffs(payoffs, last) + made.part(last) * payoffs[last]
+    prove moved.parts_times_payoffs(more, count)
+      == moved.parts_times_payoffs(more, last) + made.part(last) * (payoffs[last] + amount)
   }
 }
 
