@@ -288,7 +288,10 @@ pub fn Mixer.choose(edit self, roll: Roll, unavailable: [Action] = []) -> Choice
   choice
 }
 
-// Reports what every action would have paid. The payoff of one that was unavailable is ignored.
+// Reports what every action would have paid. Each that was available gains its payoff less the mean
+// of the payoffs, which is weighted by the choice's shares beyond the floor, or evenly if there
+// were none. The payoff of one that was unavailable is ignored. What the report adds is halved once
+// for each halving since the choice.
 pub fn Mixer.report_all(edit self, choice: Choice<Action>, payoffs: [Int]) fails Problem {
   spec age = (old self).halvings_since(choice)
 
@@ -323,9 +326,12 @@ pub fn Mixer.report_all(edit self, choice: Choice<Action>, payoffs: [Int]) fails
   @settle(choice, made.gains_from_all(payoffs), made.halvings_before)
 }
 
-// Reports only what the chosen action paid. This needs a floor above 0, since nothing is learned
-// about an action that's never tried. The payoff is measured from the mean of those that had been
-// reported this way when the choice was made, or if there were none, from the first that ever is.
+// Reports only what the chosen action paid. The payoff is measured from the mean of those that had
+// been reported this way when the choice was made, or if there were none, from the first that ever
+// is. From that it estimates what `report_all` would add, so it too goes by the choice's shares
+// beyond the floor, and is halved once for each halving since the choice.
+//
+// A floor of 0 is accepted, but an action that starts badly may then never be tried again.
 pub fn Mixer.report_payoff(edit self, choice: Choice<Action>, payoff: Int) fails Problem {
   spec first = (old @lone_payoffs).first else payoff
   spec age = (old self).halvings_since(choice)
