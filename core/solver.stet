@@ -11,27 +11,36 @@ import ./solution { Solution }
 // It's short, so that it adds little to the time of a game that the shortlist can't solve.
 const shortlist_percent = 10
 
-// The two searches, partway through a table.
-type Solver {
-  search: Search,
-  shortlist: Shortlist,
-  turn_length: i128,  // The shortlist's, in cells.
-  found_by_shortlist: Solution? = none,
-}
-  claim @turn_length >= 0
-
 pub fn solve(rows: [List<Int>]) -> Solution {
   proved require is_table(rows)
 
-  if is_tall(rows) { swap_sides(solve_wide(rivals_table(rows))) } else { solve_wide(rows) }
+  solve_watched(rows, () => {})
 }
 
-// The method jumps to the best column, but passes through the rows one by one. So a tall table is
-// solved from the rival's side.
-fn is_tall(rows: [List<Int>]) -> Bool {
+// Calls `after_pivot` for each pivot over the whole table, which is how the tests measure the work.
+fn solve_watched(rows: [List<Int>], after_pivot: fn()) -> Solution {
   proved require is_table(rows)
 
-  rows.size > rows[0].size
+  if rows.size <= rows[0].size { return take_turns(rows, after_pivot) }
+
+  // The method jumps to the best column, but passes through the rows one by one. So a tall table is
+  // solved from the rival's side.
+  swap_sides(take_turns(rivals_table(rows), after_pivot))
+}
+
+fn take_turns(rows: [List<Int>], after_pivot: fn()) -> Solution {
+  proved require is_table(rows)
+
+  first = simplex.first_pivot(rows)
+  var search = Search.new(rows, first), shortlist = Shortlist.new(rows, first)
+  after_pivot()
+  turn = i128(rows.size) * rows[0].size * shortlist_percent / 100
+  while search.advance() {
+    after_pivot()
+    if shortlist.work_for(turn) is some(found) { return found }
+  }
+
+  search.solution()
 }
 
 // A payoff x to us becomes -1 - x to the rival, since -x may not fit an Int.
@@ -46,34 +55,3 @@ fn swap_sides(take rival: Solution) -> Solution {
   value = rival.whole.neg().sub(rival.value)
   Solution { ours: rival.theirs, theirs: rival.ours, value, whole: rival.whole }
 }
-
-fn solve_wide(rows: [List<Int>]) -> Solution {
-  proved require is_table(rows)
-
-  var solver = Solver.new(rows)
-  while solver.advance() {}
-  solver.solution()
-}
-
-// Makes the first pivot, and starts the shortlist from the same pair of actions.
-fn Solver.new(rows: [List<Int>]) -> Solver {
-  proved require is_table(rows)
-
-  first = simplex.first_pivot(rows)
-  Solver {
-    search: Search.new(rows, first),
-    shortlist: Shortlist.new(rows, first),
-    turn_length: i128(rows.size) * rows[0].size * shortlist_percent / 100,
-  }
-}
-
-// Makes another pivot over the whole table and gives the shortlist its turn, or returns false if
-// either has found best play.
-fn Solver.advance(edit self) -> Bool {
-  if @found_by_shortlist is not none or not @search.advance() { return false }
-  @found_by_shortlist = @shortlist.work_for(@turn_length)
-  true
-}
-
-// This is best play once `advance` has returned false.
-fn Solver.solution(take self) -> Solution { @found_by_shortlist else @search.solution() }

@@ -5,16 +5,14 @@ pub fn has_value(rows: [List<Int>], numerator: Int, denominator: Int) -> Bool {
   solution.solves(rows) and solution.value.mul_int(denominator) == solution.whole.mul_int(numerator)
 }
 
-// Takes the steps that `solve_wide` does, and counts the pivots over the whole table.
+// Also returns how many pivots over the whole table it took.
 fn solve_counting_pivots(rows: [List<Int>]) -> (Solution, Int) {
-  var solver = Solver.new(rows), count = 1
-  while solver.advance() { count += 1 }
-  (solver.solution(), count)
+  var count = 0
+  found = solve_watched(rows, () => { count += 1 })
+  (found, count)
 }
 
-fn pivot_count(rows: [List<Int>]) -> Int {
-  if is_tall(rows) { pivot_count(rivals_table(rows)) } else { solve_counting_pivots(rows).1 }
-}
+fn pivot_count(rows: [List<Int>]) -> Int { solve_counting_pivots(rows).1 }
 
 expect has_value([[-7]], -7, 1)
 expect has_value([[4, 2, 9]], 2, 1)
@@ -80,8 +78,9 @@ test "a narrow table takes few pivots, however long it is" (market_count: Few, s
 
   // Either side may be the one that quotes.
   for rows in [theirs, ours] {
-    expect solve(rows).solves(rows)
-    expect pivot_count(rows) <= 50
+    (solution, pivots) = solve_counting_pivots(rows)
+    expect solution.solves(rows)
+    expect pivots <= 50
   }
 }
 
